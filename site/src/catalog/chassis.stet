@@ -11,7 +11,7 @@ pub table Frame | title: Str | price: Usd | grams: Int | axle: RearAxle | mount:
     | has_eyelets: Bool {
   swift     | "Swift Carbon Racer"   | 1649.00 | 980  | :thru          | :disc    | 32  | 345 | 370 | 70  | :road     | false
   linnet    | "Linnet Steel Classic" | 689.50  | 1890 | :quick_release | :caliper | 36  | 347 | 370 | 70  | :road     | true
-  plover    | "Plover Gravel"        | 849.00  | 1620 | :thru          | :disc    | 50  | 360 | 395 | 72  | :road     | true
+  plover    | "Plover Gravel"        | 849.00  | 1620 | :thru          | :disc    | 50  | 362 | 395 | 72  | :road     | true
   albatross | "Albatross Tourer"     | 724.95  | 2450 | :quick_release | :disc    | 57  | 368 | 400 | 76  | :road     | true
   dove      | "Dove Step-Through"    | 389.99  | 2600 | :quick_release | :post    | 48  | 360 | 400 | 66  | :road     | true
   shrike    | "Shrike Hardtail"      | 779.00  | 1950 | :wide          | :disc    | 66  | 380 | 530 | 60  | :mountain | false
