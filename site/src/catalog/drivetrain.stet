@@ -53,6 +53,7 @@ pub table Levers | title: Str | price: Usd | grams: Int | clamp: Clamp | speeds:
   drop_nine         | "Packhorse Drop 3×9"       | 139.00 | 520 | :drop | 9  | 3 | :cable
   drop_eleven       | "Meridian Drop 2×11"       | 209.99 | 480 | :drop | 11 | 2 | :cable
   drop_eleven_hydro | "Meridian Drop Hydro 2×11" | 319.00 | 590 | :drop | 11 | 2 | :hydraulic
+  drop_twelve       | "Zenith Drop 2×12"         | 349.00 | 400 | :drop | 12 | 2 | :cable
   drop_twelve_hydro | "Zenith Drop Hydro 2×12"   | 489.50 | 470 | :drop | 12 | 2 | :hydraulic
   flat_nine         | "Packhorse Trigger 3×9"    | 54.95  | 420 | :flat | 9  | 3 | :cable
   flat_eleven       | "Meridian Trigger 2×11"    | 94.00  | 390 | :flat | 11 | 2 | :cable

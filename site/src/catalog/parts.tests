@@ -5,7 +5,7 @@ test "a slot lists only its own parts" {
 
 test "no two parts have the same title" {
   titles = Slot.all.flat_map(slot => slot.parts()).map(part => part.title())
-  expect titles.size == 101
+  expect titles.size == 102
   expect Set.of(titles).size == titles.size
 }
 
