@@ -76,6 +76,8 @@ pub fn Part.price(self) -> Usd { @listing().price }
 
 // Everything that the shop sells for this slot.
 pub fn Slot.parts(self) -> List<Part> {
+  claim every part: Part { result.has(part) == (part.slot() == self) }
+
   match self {
     :frame => Frame.all.map(it => Part.frame(it))
     :fork => Fork.all.map(it => Part.fork(it))

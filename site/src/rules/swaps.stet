@@ -1,7 +1,8 @@
-// The search for swaps that mend a build.
+// The search for swaps that mend a build. The words that its claims use are in swaps_spec.stet.
 import ../catalog/parts { Part, Slot }
 import ./build { Build }
 import ./fit { Rule, broken_rules, is_compatible }
+import ./swaps_spec { can_reach, is_sound }
 
 // Fit `part`, because `reason` is broken once the swaps before this one have been made.
 pub data Swap { part: Part, reason: Rule }
@@ -9,43 +10,19 @@ pub data Swap { part: Part, reason: Rule }
 // Swaps in the order that each leads to the next, and the build that they end in.
 pub data Chain { swaps: List<Swap>, outcome: Build }
 
-// Finds the chains of at most `limit` swaps that make `build` compatible and leave `held` alone.
-//
-// Only swapping one of a rule's parts can mend it. So this takes one broken rule, tries every other
-// part in each of its slots, and goes on to whatever is broken then. No slot is swapped twice.
-pub fn chains(build: Build, held: [Slot], limit: Size) -> List<Chain> {
-  claim every chain in result { is_sound(chain, build, held) and chain.swaps.size <= limit }
-
-  rule = tightest_broken_rule(build, held) else return [Chain { swaps: [], outcome: build }]
-  if limit == 0 { return [] }
-
-  // A slot stays settled once it's been tried, or the same outcome would be found in two orders.
-  var found = List<Chain>(), settled: List<Slot> = held
-  for slot in rule.slots {
-    if settled.has(slot) { continue }
-    settled.push(slot)
-
-    for part in slot.parts() {
-      if build.has(part) { continue }
-      for rest in chains(build.with_part(part), settled, limit - 1) {
-        found.push(Chain { ..rest, swaps: [Swap { part, reason: rule }] + rest.swaps })
-      }
+// Finds the chains that have the fewest swaps. There are none only if `build` can't be mended.
+pub fn shortest_chains(build: Build, held: [Slot]) -> List<Chain> {
+  claim every chain in result { is_sound(chain, build, held) }
+  claim every goal: Build {
+    if is_compatible(goal) and goal.agrees_with(build, held) {
+      not result.is_empty()
+        and every chain in result { chain.swaps.size <= swaps_spec.distance(build, goal) }
     }
   }
 
-  found
-}
-
-// Starting with the rule that has the fewest ways out finds a dead end soonest.
-fn tightest_broken_rule(build: Build, held: [Slot]) -> Rule? {
-  broken_rules(build).min_by(rule => rule.slots.count(slot => not held.has(slot)))
-}
-
-// Finds the chains that have the fewest swaps. There are none if `build` can't be mended.
-pub fn shortest_chains(build: Build, held: [Slot]) -> List<Chain> {
-  claim every chain in result { is_sound(chain, build, held) }
-
   for limit in 0..=Slot.all.size {
+    invariant every goal: Build { not can_reach(goal, build, held, limit - 1) }
+
     found = chains(build, held, limit)
     if not found.is_empty() { return found }
   }
@@ -53,17 +30,114 @@ pub fn shortest_chains(build: Build, held: [Slot]) -> List<Chain> {
   []
 }
 
-// The chain ends in a compatible build, keeps every held part, and lists just what it changes.
-pub spec fn is_sound(chain: Chain, start: Build, held: [Slot]) -> Bool {
-  is_compatible(chain.outcome)
-    and chain.outcome.agrees_with(start, held)
-    and chain.outcome.size == start.size
-    and chain.outcome.paint == start.paint
-    and every swap in chain.swaps {
-      chain.outcome.has(swap.part) and not held.has(swap.part.slot())
+// Finds chains of at most `limit` swaps that make `build` compatible and leave `held` alone.
+//
+// Only swapping one of a rule's parts can mend it. So this takes one broken rule, tries every other
+// part in each of its slots, and goes on to whatever is broken then. No slot is swapped twice.
+pub fn chains(build: Build, held: [Slot], limit: Size) -> List<Chain> {
+  claim every chain in result { is_sound(chain, build, held) and chain.swaps.size <= limit }
+  claim if result.is_empty() {
+    every goal: Build { not can_reach(goal, build, held, limit) }
+  }
+
+  rule = tightest_broken_rule(build, held) else return [Chain { swaps: [], outcome: build }]
+
+  // A slot stays settled once it's been tried, or the same outcome would be found in two orders.
+  var found = List<Chain>(), settled: List<Slot> = held
+  for at, slot in rule.slots {
+    invariant every chain in found { is_sound(chain, build, held) and chain.swaps.size <= limit }
+    invariant every kept in held { settled.has(kept) }
+    invariant every tried in rule.slots[..at] { settled.has(tried) }
+    invariant if found.is_empty() {
+      every goal: Build {
+        if can_reach(goal, build, held, limit) { goal.agrees_with(build, settled) }
+      }
     }
-    and every slot: Slot {
-      chain.outcome.part(slot) == start.part(slot)
-        or any swap in chain.swaps { swap.part.slot() == slot }
+
+    if settled.has(slot) { continue }
+    found.append(chains_from_slot(slot, rule, build, settled, limit))
+    settled.push(slot)
+  }
+
+  prove every goal: Build {
+    if goal.agrees_with(build, rule.slots) { not is_compatible(goal) }
+  } by {
+    swaps_spec.stays_broken(rule, build, goal)
+  }
+
+  found
+}
+
+// Starting with the rule that has the fewest ways out finds a dead end soonest.
+fn tightest_broken_rule(build: Build, held: [Slot]) -> Rule? {
+  claim if result is some(rule) { not rule.holds(build) } else { is_compatible(build) }
+
+  broken_rules(build).min_by(rule => rule.slots.count(slot => not held.has(slot)))
+}
+
+// The chains whose first swap is in `slot`.
+fn chains_from_slot(
+  slot: Slot,
+  reason: Rule,
+  build: Build,
+  held: [Slot],
+  limit: Size,
+) -> List<Chain> {
+  proved require not held.has(slot)
+  claim every chain in result { is_sound(chain, build, held) and chain.swaps.size <= limit }
+  claim if result.is_empty() {
+    every goal: Build {
+      if can_reach(goal, build, held, limit) { goal.part(slot) == build.part(slot) }
     }
+  }
+
+  if limit == 0 {
+    prove every goal: Build {
+      goal.part(slot) == build.part(slot) or swaps_spec.distance(build, goal) > 0
+    }
+
+    return []
+  }
+
+  parts = slot.parts()
+  var found = List<Chain>()
+  for at, part in parts {
+    invariant every chain in found { is_sound(chain, build, held) and chain.swaps.size <= limit }
+    invariant if found.is_empty() {
+      every goal: Build {
+        if can_reach(goal, build, held, limit) and parts[..at].has(goal.part(slot)) {
+          goal.part(slot) == build.part(slot)
+        }
+      }
+    }
+
+    if not build.has(part) {
+      found.append(chains_from_swap(Swap { part, reason }, build, held, limit))
+    }
+  }
+
+  found
+}
+
+// The chains that begin with `swap`.
+fn chains_from_swap(swap: Swap, build: Build, held: [Slot], limit: Size) -> List<Chain> {
+  proved require limit > 0 and not held.has(swap.part.slot()) and not build.has(swap.part)
+  claim every chain in result { is_sound(chain, build, held) and chain.swaps.size <= limit }
+  claim if result.is_empty() {
+    every goal: Build {
+      if can_reach(goal, build, held, limit) { not goal.has(swap.part) }
+    }
+  }
+
+  next = build.with_part(swap.part)
+  now_held: List<Slot> = held + [swap.part.slot()]
+  prove every goal: Build {
+    if can_reach(goal, build, held, limit) and goal.has(swap.part) {
+      can_reach(goal, next, now_held, limit - 1)
+    }
+  } by {
+    swaps_spec.gets_closer(build, goal, swap.part)
+  }
+
+  chains(next, now_held, limit - 1).map(rest => Chain { ..rest, swaps: [swap] + rest.swaps })
 }
