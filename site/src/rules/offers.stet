@@ -1,0 +1,70 @@
+// Picks, from all the ways to admit a part, the few that are worth showing.
+import ../catalog/parts { Slot }
+import ./build { Build }
+import ./fit { is_compatible }
+import ./sheet
+import ./swaps { Chain, shortest_chains }
+import ./swaps_spec { distance, is_sound }
+
+// How many more swaps than the fewest an offer may take in order to keep a part.
+const max_detour = 2
+
+pub type Merit = closest | cheapest | keeps(Slot)
+pub data Offer { merit: Merit, chain: Chain }
+
+// Up to three different ways to mend `build`, of which the first has the fewest swaps.
+pub fn offers_for(build: Build, held: [Slot]) -> List<Offer> {
+  claim every offer in result { is_sound(offer.chain, build, held) }
+  claim every goal: Build {
+    if is_compatible(goal) and goal.agrees_with(build, held) {
+      not result.is_empty() and result[0].chain.swaps.size <= distance(build, goal)
+    }
+  }
+
+  shortest = shortest_chains(build, held)
+  closest = closest_of(shortest, build) else return []
+  var offers: List<Offer> = [Offer { merit: :closest, chain: closest }]
+
+  if cheaper_than(closest, shortest) is some(chain) {
+    offers.push(Offer { merit: :cheapest, chain })
+  }
+
+  if another_way(offers, build, held) is some(offer) { offers.push(offer) }
+  offers
+}
+
+// Replacing like with like is judged by price. A new frame is a new bicycle, so that comes last.
+fn closest_of(chains: [Chain], build: Build) -> Chain? {
+  claim if result is some(chain) { chains.has(chain) } else { chains.is_empty() }
+
+  chains.min_by(chain => (chain.outcome.frame != build.frame, price_drift(chain, build)))
+}
+
+fn price_drift(chain: Chain, build: Build) -> Int {
+  chain.swaps.sum(swap => (swap.part.price() - build.part(swap.part.slot()).price()).abs().units)
+}
+
+fn cheaper_than(rival: Chain, chains: [Chain]) -> Chain? {
+  claim if result is some(chain) { chains.has(chain) }
+
+  cheapest = try chains.min_by(chain => sheet.total(chain.outcome))
+  if sheet.total(cheapest.outcome) < sheet.total(rival.outcome) { cheapest } else { none }
+}
+
+// An offer that keeps a part which all of these offers would replace.
+fn another_way(offers: [Offer], build: Build, held: [Slot]) -> Offer? {
+  claim if result is some(offer) { is_sound(offer.chain, build, held) }
+
+  first = (try offers.first()).chain
+  for swap in first.swaps {
+    slot = swap.part.slot()
+    if offers.any(offer => offer.chain.outcome.has(build.part(slot))) { continue }
+
+    chain = closest_of(shortest_chains(build, held + [slot]), build) else continue
+    if chain.swaps.size <= first.swaps.size + max_detour {
+      return Offer { merit: :keeps(slot), chain }
+    }
+  }
+
+  none
+}
