@@ -1,0 +1,93 @@
+// The customer's bicycle and locks, and every change that can be made to them.
+import ../catalog/parts { Part, Slot }
+import ./build { Build }
+import ./fit { Bike, is_compatible }
+import ./offers { Offer, offers_for }
+import ./swaps { shortest_chains }
+import ./swaps_spec { distance, lists_its_changes }
+
+// Since `bike` is a Bike, what's on the bench is compatible at every moment.
+pub type Bench { pub readonly bike: Bike, pub readonly locked: List<Slot> }
+
+pub fn Bench.new(bike: Bike, locked: [Slot] = []) -> Bench {
+  claim result.bike == bike and result.locked == locked
+
+  Bench { bike, locked }
+}
+
+pub fn Bench.is_locked(self, slot: Slot) -> Bool { @locked.has(slot) }
+
+pub fn Bench.set_locked(edit self, slot: Slot, is_locked: Bool) {
+  claim @bike == old @bike and @is_locked(slot) == is_locked
+  claim every other: Slot { other == slot or @is_locked(other) == old @is_locked(other) }
+
+  @locked.retain(other => other != slot)
+  if is_locked { @locked.push(slot) }
+}
+
+// Whether the bicycle may become `build`.
+pub fn Bench.allows(self, build: Build) -> Bool {
+  claim result
+    == (is_compatible(build) and every slot in @locked { build.part(slot) == @bike.part(slot) })
+
+  is_compatible(build) and build.agrees_with(@bike, @locked)
+}
+
+// This is the only way to change the bicycle. It returns false if a clash or a lock forbids it.
+pub fn Bench.change_to(edit self, build: Build) -> Bool {
+  claim result == old @allows(build)
+  claim @bike == (if result { build } else { old @bike }) and @locked == old @locked
+  claim every slot in @locked { @bike.part(slot) == (old @bike).part(slot) }
+
+  if not @allows(build) { return false }
+  @bike = build
+  true
+}
+
+// The sets of swaps that would admit `part`.
+pub fn Bench.offers(self, part: Part) -> List<Offer> {
+  claim every offer in result {
+    is_compatible(offer.chain.outcome) and offer.chain.outcome.has(part)
+  }
+
+  claim every offer in result { offer.chain.outcome.agrees_with(@bike, @locked) }
+  claim every offer in result { lists_its_changes(offer.chain, @bike.with_part(part)) }
+
+  // If any bicycle at all has the part and keeps the locks, there's an offer that's no farther off.
+  claim every goal: Build {
+    if @allows(goal) and goal.has(part) {
+      not result.is_empty() and result[0].chain.swaps.size <= distance(@bike.with_part(part), goal)
+    }
+  }
+
+  held = @held_for(part) else return []
+  offers_for(@bike.with_part(part), held)
+}
+
+// How many swaps `part` would need, or none if the locks rule it out.
+pub fn Bench.fewest_swaps(self, part: Part) -> Size? {
+  shortest = shortest_chains(@bike.with_part(part), try @held_for(part))
+  shortest.first()?.swaps.size
+}
+
+// The slots that swaps for `part` can't touch, or none if it would itself replace a locked part.
+fn Bench.held_for(self, part: Part) -> List<Slot>? {
+  if @is_locked(part.slot()) and not @bike.has(part) { return none }
+  @locked + [part.slot()]
+}
+
+// Locks that would let `part` in if they were all lifted. Each one of them is needed for that.
+pub fn Bench.locks_against(self, part: Part) -> List<Slot> {
+  var trial = Bench(@bike), in_the_way = List<Slot>()
+
+  // The locks are put back one by one, from the frame down, so that the lesser parts give way.
+  for slot in Slot.all.filter(it => @is_locked(it)) {
+    trial.set_locked(slot, true)
+    if trial.fewest_swaps(part) is none {
+      trial.set_locked(slot, false)
+      in_the_way.push(slot)
+    }
+  }
+
+  in_the_way
+}
