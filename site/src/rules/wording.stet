@@ -1,0 +1,101 @@
+// The rules and the catalog, in a customer's words.
+import ../catalog/parts { Part }
+import ../catalog/standards { Usd }
+import ./build { Build }
+import ./fit { Rule }
+
+pub fn dollars(amount: Usd) -> Text {
+  require amount >= 0.00
+
+  "${(amount.units / 100).with_commas()}.{(amount.units % 100).zero_pad(2)}"
+}
+
+pub fn price_change(change: Usd) -> Text {
+  if change == 0.00 { return "same price" }
+  if change > 0.00 { "+{dollars(change)}" } else { "\u{2212}{dollars(change.abs())}" }
+}
+
+pub fn kilograms(grams: Int) -> Text { "{(F64(grams) / 1000.0).to_fixed(2)} kg" }
+
+// Joins words as in "frame, fork and wheels".
+pub fn listed(words: [Text]) -> Text {
+  last = words.last() else return ""
+  if words.size == 1 { last } else { "{words[..words.size - 1].join(", ")} and {last}" }
+}
+
+// Says why `build` breaks the rule.
+pub fn clash(rule: Rule, build: Build) -> Text {
+  Build { frame, fork, wheels, tires, brakes, crankset, cassette, derailleur, levers, .. } = build
+
+  match rule {
+    :fork_length => "The fork is {fork.length} mm long, and the frame is built for {frame.fork_length} ± {fit.fork_tolerance} mm."
+    :rear_axle =>
+      "The rear wheel has a {wheels.rear.label}, and the frame takes a {frame.axle.label}."
+    :front_axle =>
+      "The front wheel has a {wheels.front.label}, and the fork takes a {fork.axle.label}."
+    :tire_diameter => "The tires are {tires.rim.label}, and the rims are {wheels.rim.label}."
+    :tire_width => "The tires are {tires.width} mm wide, and the rims take {wheels.min_tire} to {wheels.max_tire} mm."
+    :frame_clearance => rubbing(build, "frame", frame.max_width, frame.max_radius)
+    :fork_clearance => rubbing(build, "fork", fork.max_width, fork.max_radius)
+    :pedal_clearance => "These tires hold the cranks {fit.bracket_height(build)} mm up, and the pedals need {fit.min_bracket_height} mm to clear the road."
+    :frame_brake => "These are {brakes.mount.label}, and the frame takes {frame.mount.label}."
+    :fork_brake => "These are {brakes.mount.label}, and the fork takes {fork.mount.label}."
+    :wheel_brake if wheels.is_disc => "The brakes grip the rim, and the wheels are made for discs."
+    :wheel_brake => "The wheels have nowhere to bolt a brake disc."
+    :brake_pull => "The brakes are {brakes.pull.label}, and the levers are {levers.pull.label}."
+    :spindle => "The cranks are {crankset.spindle.label} width, and the frame takes {frame.spindle.label} width."
+    :freehub => "The cassette needs a {cassette.freehub.label} freehub, and the wheels have a {wheels.freehub.label} one."
+    :derailleur_speeds =>
+      "The cassette has {cassette.speeds()} cogs, and the derailleur shifts {derailleur.speeds}."
+    :largest_cog => "The largest cog has {cassette.largest()} teeth, and the derailleur reaches {derailleur.max_cog}."
+    :chain_slack => "The gears leave {fit.slack(build)} teeth of slack chain, and the derailleur takes up {derailleur.capacity}."
+    :lever_speeds =>
+      "The levers are {levers.speeds}-speed, and the derailleur is {derailleur.speeds}-speed."
+    :lever_rings =>
+      "The crankset has {crankset.rings.size} rings, and the levers work only {levers.max_rings}."
+    :lever_clamp =>
+      "The levers fit a {levers.clamp.label} bar, and this is a {build.handlebar.clamp.label} bar."
+    :frame_eyelets => "The frame has no eyelets for fenders or a rack."
+    :fork_eyelets => "The fork has no eyelets for a fender."
+    :basket_room => "A drop bar leaves no room for the basket."
+  }
+}
+
+fn rubbing(build: Build, place: Str, max_width: Int, max_radius: Int) -> Text {
+  (subject, fenders) = if build.extras.has_fenders {
+    ("The tires and fenders", fit.fender_room)
+  } else {
+    ("The tires", 0)
+  }
+
+  width = build.tires.width + fenders
+  if width > max_width {
+    return "{subject} need {width} mm of width, and the {place} clears {max_width} mm."
+  }
+
+  "{subject} stand {build.tires.radius() + fenders - max_radius} mm too tall for the {place}."
+}
+
+// What a customer needs to know about a part, in order to see what it fits.
+pub fn features(part: Part) -> Text {
+  match part {
+    :frame(it) =>
+      "{it.axle.label} · tires to {it.max_width} mm · {it.mount.label}{eyelets(it.has_eyelets)}"
+    :fork(it) => "{it.length} mm · {it.axle.label} · tires to {it.max_width} mm · {it.mount.label}{eyelets(it.has_eyelets)}"
+    :wheels(it) => "{it.rim.label} · {it.rear.label} · tires {it.min_tire}–{it.max_tire} mm · {if it.is_disc { "disc" } else { "rim" }} brakes · {it.freehub.label} freehub"
+    :tires(it) =>
+      "{it.rim.label} × {it.width} mm · {it.tread.name} tread · {it.sidewall.name} walls"
+    :brakes(it) => "A pair of {it.pull.label} {it.mount.label}"
+    :crankset(it) => "{it.rings.size.with_noun("ring", "rings")} · {it.spindle.label} width"
+    :cassette(it) => "{it.speeds()}-speed · {it.freehub.label} freehub"
+    :derailleur(it) => "{it.speeds}-speed · takes up {it.capacity} teeth · cogs to {it.max_cog}"
+    :levers(it) => "For a {it.clamp.label} bar and {it.pull.label} brakes"
+    :handlebar(it) => "A {it.clamp.label} bar, {it.summary}"
+    :saddle(it) => it.summary
+    :extras(it) => it.summary
+  }
+}
+
+fn eyelets(has_eyelets: Bool) -> Str {
+  if has_eyelets { " · eyelets" } else { "" }
+}

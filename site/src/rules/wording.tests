@@ -1,0 +1,38 @@
+import ./starters { Starter }
+
+expect dollars(0.00) == "$0.00"
+expect dollars(1649.05) == "$1,649.05"
+expect price_change(-0.50) == "\u{2212}$0.50"
+expect price_change(15.95) == "+$15.95"
+expect listed(["frame"]) == "frame"
+expect listed(["frame", "fork", "wheels"]) == "frame, fork and wheels"
+
+fn clashes(starter: Starter, part: Part) -> List<Text> {
+  forced = starter.bike.with_part(part)
+  fit.broken_rules(forced).map(rule => clash(rule, forced))
+}
+
+test "a clash gives the figures on both sides" {
+  expect clashes(:classic, :cassette(:twelve_44)) == [
+    "The cassette needs a micro freehub, and the wheels have a standard one.",
+    "The cassette has 12 cogs, and the derailleur shifts 11.",
+    "The largest cog has 44 teeth, and the derailleur reaches 34.",
+    "The gears leave 50 teeth of slack chain, and the derailleur takes up 33.",
+  ]
+  expect clashes(:gravel, :wheels(:expedition)) == [
+    "The rear wheel has a 10×135 quick-release, and the frame takes a 12×142 thru-axle.",
+    "The front wheel has a 9×100 quick-release, and the fork takes a 12×100 thru-axle.",
+  ]
+}
+
+test "a tire that rubs is said to be too wide or too tall, with its fenders" {
+  expect clashes(:classic, :extras(:fenders)) == [
+    "The tires and fenders need 38 mm of width, and the frame clears 36 mm.",
+    "The tires and fenders need 38 mm of width, and the fork clears 36 mm.",
+  ]
+  expect clashes(:mini, :tires(:road_32)) == [
+    "The tires are 700C, and the rims are 20-inch.",
+    "The tires stand 83 mm too tall for the frame.",
+    "The tires stand 77 mm too tall for the fork.",
+  ]
+}
