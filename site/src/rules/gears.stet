@@ -1,7 +1,6 @@
 // What each gear does on the road, and to the chain.
+import math
 import ./build { Build }
-
-const pi = 3.141592653589793
 
 // The teeth on the front and the rear sprocket.
 pub data Gear { ring: Int, cog: Int }
@@ -39,7 +38,7 @@ fn nearest(sprockets: [Int], teeth: Int) -> Int {
 pub fn Gear.ratio(self) -> F64 { F64(@ring) / F64(@cog) }
 
 pub fn Gear.meters_per_turn(self, build: Build) -> F64 {
-  @ratio() * 2.0 * pi * F64(build.tires.radius()) / 1000.0
+  @ratio() * 2.0 * math.pi * F64(build.tires.radius()) / 1000.0
 }
 
 // `cadence` is in turns of the pedals a minute.
