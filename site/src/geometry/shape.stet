@@ -2,6 +2,8 @@
 // blended into the next.
 import ../catalog/chassis { Frame }
 import ../rules/build { Build }
+import ../rules/gears { Gear }
+import ./chain { Engagement }
 import ./point { between }
 
 // `top_joint` and `stay_joint` are how far up the seat tube those tubes meet it, as a share of its
@@ -55,6 +57,7 @@ table medium_tubing(frame: Frame) -> Tubing {
 
 pub data Shape {
   tubing: Tubing,
+  engagement: Engagement,
   bracket_drop: F64,
   saddle_height: F64,
   intended_fork: F64,
@@ -66,7 +69,7 @@ pub data Shape {
   tire_width: F64,
 }
 
-pub fn Shape.new(build: Build) -> Shape {
+pub fn Shape.new(build: Build, gear: Gear = gears.cruising) -> Shape {
   step = F64(build.size.step)
   medium = medium_tubing(build.frame)
 
@@ -77,6 +80,7 @@ pub fn Shape.new(build: Build) -> Shape {
       head_tube: medium.head_tube + 22.0 * step,
       reach: medium.reach + 14.0 * step,
     },
+    engagement: Engagement(build, gear.nearest_on(build)),
     bracket_drop: F64(build.frame.bracket_drop),
     saddle_height: 715.0 + 55.0 * step,
     intended_fork: F64(build.frame.fork_length),
@@ -92,6 +96,7 @@ pub fn Shape.new(build: Build) -> Shape {
 pub fn Shape.toward(self, goal: Shape, share: F64) -> Shape {
   Shape {
     tubing: @tubing.toward(goal.tubing, share),
+    engagement: @engagement.toward(goal.engagement, share),
     bracket_drop: between(@bracket_drop, goal.bracket_drop, share),
     saddle_height: between(@saddle_height, goal.saddle_height, share),
     intended_fork: between(@intended_fork, goal.intended_fork, share),

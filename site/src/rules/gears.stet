@@ -5,6 +5,8 @@ import ./build { Build }
 // The teeth on the front and the rear sprocket.
 pub data Gear { ring: Int, cog: Int }
 
+pub const cruising = Gear { ring: 50, cog: 19 }
+
 pub table SpeedUnit | label: Str | meters: F64 {
   kmh               | "km/h"     | 1000.0
   mph               | "mph"      | 1609.344
