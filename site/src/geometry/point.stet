@@ -5,7 +5,7 @@ pub data Point { x: F64, y: F64 }
 pub fn Point.new(x: F64, y: F64) -> Point { Point { x, y } }
 
 pub Point is Shown {
-  fn text(self) -> LogLine { "{@x.to_fixed(1)},{@y.to_fixed(1)}" }
+  fn text(self) -> Text { "{@x.to_fixed(1)},{@y.to_fixed(1)}" }
 }
 
 pub fn Point.plus(self, x: F64, y: F64) -> Point { Point(@x + x, @y + y) }
@@ -29,3 +29,5 @@ pub fn between(from: F64, to: F64, share: F64) -> F64 { from + (to - from) * sha
 pub fn arc(center: Point, radius: F64, from: F64, to: F64) -> Text {
   "M{center.moved(from, radius)} A{radius},{radius} 0 {Int(to - from > 180.0)} 1 {center.moved(to, radius)}"
 }
+
+expect arc(Point(1.0, 2.0), 5.0, 0.0, 90.0) == "M6.0,2.0 A5,5 0 0 1 1.0,7.0"
