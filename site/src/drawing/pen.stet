@@ -76,3 +76,8 @@ pub view BrokenRing(at: Point, radius: F64, width: F64, count: Int, of: Material
 pub view Turned(around: Point, degrees: F64, children: view()) {
   <g transform="rotate({degrees} {around.x} {around.y})">children()</g>
 }
+
+// Its children are measured from `point`.
+pub view At(point: Point, children: view()) {
+  <g transform="translate({point.x} {point.y})">children()</g>
+}
