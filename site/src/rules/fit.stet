@@ -5,32 +5,37 @@ import ./build { Build }
 pub const fender_room = 10
 pub const fork_tolerance = 25
 pub const min_bracket_height = 260
+pub const min_derailleur_height = 25
+
+// What a derailleur adds below the cassette, apart from its cage.
+const derailleur_body = 66
 
 // `slots` are all the parts that the rule looks at, so only swapping one of them can mend it.
-pub table Rule      | slots: [Slot] {
-  fork_length       | [:frame, :fork]
-  rear_axle         | [:frame, :wheels]
-  front_axle        | [:fork, :wheels]
-  tire_diameter     | [:wheels, :tires]
-  tire_width        | [:wheels, :tires]
-  frame_clearance   | [:frame, :tires, :extras]
-  fork_clearance    | [:fork, :tires, :extras]
-  pedal_clearance   | [:frame, :tires]
-  frame_brake       | [:frame, :brakes]
-  fork_brake        | [:fork, :brakes]
-  wheel_brake       | [:wheels, :brakes]
-  brake_pull        | [:brakes, :levers]
-  spindle           | [:frame, :crankset]
-  freehub           | [:wheels, :cassette]
-  derailleur_speeds | [:cassette, :derailleur]
-  largest_cog       | [:cassette, :derailleur]
-  chain_slack       | [:crankset, :cassette, :derailleur]
-  lever_speeds      | [:derailleur, :levers]
-  lever_rings       | [:crankset, :levers]
-  lever_clamp       | [:levers, :handlebar]
-  frame_eyelets     | [:frame, :extras]
-  fork_eyelets      | [:fork, :extras]
-  basket_room       | [:handlebar, :extras]
+pub table Rule         | slots: [Slot] {
+  fork_length          | [:frame, :fork]
+  rear_axle            | [:frame, :wheels]
+  front_axle           | [:fork, :wheels]
+  tire_diameter        | [:wheels, :tires]
+  tire_width           | [:wheels, :tires]
+  frame_clearance      | [:frame, :tires, :extras]
+  fork_clearance       | [:fork, :tires, :extras]
+  pedal_clearance      | [:frame, :tires]
+  frame_brake          | [:frame, :brakes]
+  fork_brake           | [:fork, :brakes]
+  wheel_brake          | [:wheels, :brakes]
+  brake_pull           | [:brakes, :levers]
+  spindle              | [:frame, :crankset]
+  freehub              | [:wheels, :cassette]
+  derailleur_speeds    | [:cassette, :derailleur]
+  largest_cog          | [:cassette, :derailleur]
+  chain_slack          | [:crankset, :cassette, :derailleur]
+  derailleur_clearance | [:tires, :cassette, :derailleur]
+  lever_speeds         | [:derailleur, :levers]
+  lever_rings          | [:crankset, :levers]
+  lever_clamp          | [:levers, :handlebar]
+  frame_eyelets        | [:frame, :extras]
+  fork_eyelets         | [:fork, :extras]
+  basket_room          | [:handlebar, :extras]
 }
 
 pub fn Rule.holds(self, build: Build) -> Bool {
@@ -54,6 +59,7 @@ pub fn Rule.holds(self, build: Build) -> Bool {
     :derailleur_speeds => derailleur.speeds == cassette.speeds()
     :largest_cog => cassette.largest() <= derailleur.max_cog
     :chain_slack => slack(build) <= derailleur.capacity
+    :derailleur_clearance => derailleur_height(build) >= min_derailleur_height
     :lever_speeds => levers.speeds == derailleur.speeds
     :lever_rings => crankset.rings.size <= levers.max_rings
     :lever_clamp => levers.clamp == build.handlebar.clamp
@@ -82,6 +88,11 @@ pub fn slack(build: Build) -> Int {
 
 // How high the cranks' spindle is, with the fork that the frame was designed around.
 pub fn bracket_height(build: Build) -> Int { build.tires.radius() - build.frame.bracket_drop }
+
+// How close the derailleur can hang to the road. A cog's radius is about 2 mm for each tooth.
+fn derailleur_height(build: Build) -> Int {
+  build.tires.radius() - 2 * build.cassette.largest() - derailleur_body - build.derailleur.cage
+}
 
 pub fn spare_in_frame(build: Build) -> Int {
   spare_room(build, build.frame.max_width, build.frame.max_radius)

@@ -59,7 +59,14 @@ test "a fork may be 25 mm from the frame's length, either way" {
 }
 
 test "small wheels can't drop the pedals to the road" {
-  expect broken_by(:tourer, [:wheels(:mini), :tires(:mini_35)]) == [:pedal_clearance]
+  expect broken_by(:tourer, [:wheels(:mini), :tires(:mini_35)])
+    == [:pedal_clearance, :derailleur_clearance]
+}
+
+test "small wheels can't drag the derailleur along the road" {
+  expect broken_by(:mini, [:cassette(:eleven_34), :derailleur(:eleven_medium)]) == []
+  expect broken_by(:mini, [:cassette(:eleven_34), :derailleur(:eleven_long)])
+    == [:derailleur_clearance]
 }
 
 test "handlebars and extras need somewhere to go" {

@@ -49,6 +49,7 @@ pub fn clash(rule: Rule, build: Build) -> Text {
       "The cassette has {cassette.speeds()} cogs, and the derailleur shifts {derailleur.speeds}."
     :largest_cog => "The largest cog has {cassette.largest()} teeth, and the derailleur reaches {derailleur.max_cog}."
     :chain_slack => "The gears leave {fit.slack(build)} teeth of slack chain, and the derailleur takes up {derailleur.capacity}."
+    :derailleur_clearance => "On tires this small, the derailleur would hang within {fit.min_derailleur_height} mm of the road."
     :lever_speeds =>
       "The levers are {levers.speeds}-speed, and the derailleur is {derailleur.speeds}-speed."
     :lever_rings =>
