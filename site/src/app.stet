@@ -1,14 +1,25 @@
-import ./drawing/bicycle { Bicycle }
-import ./geometry/layout { Layout }
-import ./geometry/shape { Shape }
-import ./rules/starters { Starter }
+import icons { Icon }
+import site
+import ./rules/sheet
+import ./rules/wording
+import ./views/shelf { Catalog }
+import ./views/stage { Finish, Stage }
+import ./workshop
+
+const config = site.Config { base: "./" }
 
 view Page() {
-  <main>
-    for starter in Starter.all {
-      <svg viewBox="-1100 -1250 2200 1300" width="620" role="img" aria-label={starter.title}>
-        <Bicycle build={starter.bike} layout={Layout(Shape(starter.bike))}/>
-      </svg>
-    }
-  </main>
+  <div class="page">
+    <header class="bar">
+      <h1><Icon name={icons.bike}/>"Build Your Own Bicycle"</h1>
+      <output class="total" aria-label="Total">
+        {wording.dollars(sheet.total(workshop.bike))}
+      </output>
+    </header>
+    <main>
+      <div class="drawing"><Stage/></div>
+      <Finish/>
+      <div class="parts"><Catalog/></div>
+    </main>
+  </div>
 }

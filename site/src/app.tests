@@ -1,8 +1,39 @@
-import test_tabs { css, open_tab }
+import test_tabs { css, open_tab, role }
+import ./helpers { choose, fitted, total }
 
-test "a tire is drawn at its real size, resting on the ground" with test_tabs {
+with test_tabs
+
+test "a part that fits goes straight on, and changes the total" {
   tab = open_tab("/")
-  tire = css("[aria-label='Sunday classic'] g:nth-child(2) > [data-part=tires] circle:first-child")
+  expect total(tab) == "$2,911.10"
+  choose(tab, "Tires", "Terrier 50")
+  expect fitted(tab) == ["Terrier 50"]
+  expect total(tab) == "$2,924.70"
+}
+
+test "a shelf gives each part's price, and how many swaps it would take" {
+  tab = open_tab("/")
+  tab.click(role(:tab, "Derailleur"))
+  expect tab.texts(css(".part .price"))
+    == ["$38.99", "$52.50", "$74.00", "$89.95", "$109.00", "$249.00", "$274.99", "$144.50"]
+  expect tab.texts(css(".part .verdict"))
+    == ["3 swaps", "3 swaps", "1 swap", "Fitted", "Fits", "3 swaps", "2 swaps", "2 swaps"]
+  expect tab.texts(css(".part small"))[0] == "9-speed · takes up 31 teeth · cogs to 34 · 250 g"
+}
+
+test "paint and size cost nothing" {
+  tab = open_tab("/")
+  tab.click("Plum")
+  tab.click("Large")
+  expect tab.is_visible(role(:img, "Plum Plover Gravel, to scale"))
+  expect tab.is_visible("For riders 183–196 cm")
+  expect total(tab) == "$2,911.10"
+}
+
+test "a tire is drawn at its real size, resting on the ground" {
+  tab = open_tab("/")
+  choose(tab, "Tires", "Whippet Cotton 28")
+  tire = css(".stage g:nth-child(2) > [data-part=tires] circle:first-child")
   expect ["cy", "r", "stroke-width"].map(name => tab.attribute(tire, name) else "")
     == ["-339", "325", "28"]
 }

@@ -1,0 +1,75 @@
+.catalog {
+  display: flex;
+  flex-direction: column;
+  overflow: hidden;
+}
+
+.slots {
+  display: grid;
+  flex: none;
+  grid-template-columns: repeat(4, 1fr);
+  gap: 3px;
+  padding: 0.5rem;
+  border-bottom: 1px solid var(--border);
+  box-shadow: none;
+}
+
+.slots :global([role=tab]) {
+  justify-content: center;
+  gap: 0.2rem;
+  min-height: 2.1rem;
+  margin: 0;
+  padding: 0;
+  border: 0;
+  border-radius: 8px;
+  box-shadow: none;
+  background: var(--muted);
+  color: var(--foreground);
+  font-size: 0.85rem;
+}
+
+.slots :global([role=tab][aria-selected=true]) {
+  background: var(--primary);
+  color: var(--primary-foreground);
+}
+
+.drawer { display: grid; min-height: 0; margin: 0; padding: 0 }
+.drawer > :global(*) { overflow-y: auto; padding: 0.9rem }
+
+.shelf header {
+  display: flex;
+  align-items: start;
+  justify-content: space-between;
+  gap: 0.75rem;
+  margin-bottom: 0.75rem;
+}
+
+.shelf h2 { font-size: 1.3rem }
+.shelf header p { font-size: 0.85rem }
+.shelf ul { display: grid; gap: 0.4rem; margin: 0; padding: 0; list-style: none }
+.shelf li { margin: 0 }
+
+.part {
+  display: grid;
+  grid-template-columns: 3.75rem 1fr auto;
+  gap: 0.1rem 0.7rem;
+  align-items: start;
+  width: 100%;
+  padding: 0.45rem 0.6rem 0.45rem 0.45rem;
+  border: 1px solid var(--border);
+  border-radius: 10px;
+  text-align: start;
+  white-space: normal;
+}
+
+.part:hover { border-color: var(--primary) }
+
+.part[aria-pressed=true] {
+  border-color: var(--primary);
+  box-shadow: 0 0 0 1px var(--primary);
+  background: color-mix(in srgb, var(--primary) 6%, var(--card));
+}
+
+.picture { display: grid; grid-row: span 2; align-self: center; border-radius: 7px; background: var(--paper) }
+.part small { font-size: 0.78rem; line-height: 1.3 }
+.price, .verdict { justify-self: end; font-variant-numeric: tabular-nums }
