@@ -16,7 +16,7 @@
   background: var(--desk);
 }
 
-h1 { display: flex; flex: 1; align-items: center; gap: 0.6rem; font-size: 1.5rem; white-space: nowrap }
+h1 { margin: 0; display: flex; flex: 1; align-items: center; gap: 0.6rem; font-size: 1.5rem; white-space: nowrap }
 h1 :global(svg) { width: 1.2em; height: 1.2em; color: var(--primary-text) }
 .total { font-size: 1.35rem; font-weight: 700; font-variant-numeric: tabular-nums }
 

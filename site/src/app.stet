@@ -1,5 +1,6 @@
 import icons { Icon }
 import site
+import widgets/tooltips
 import ./rules/sheet
 import ./rules/wording
 import ./views/shelf { Catalog }
@@ -9,7 +10,7 @@ import ./workshop
 const config = site.Config { base: "./" }
 
 view Page() {
-  <div class="page">
+  <div class="page" on.keydown.escape={workshop.close_clash()}>
     <header class="bar">
       <h1><Icon name={icons.bike}/>"Build Your Own Bicycle"</h1>
       <output class="total" aria-label="Total">
@@ -21,5 +22,6 @@ view Page() {
       <Finish/>
       <div class="parts"><Catalog/></div>
     </main>
+    <tooltips.Tooltips/>
   </div>
 }

@@ -3,17 +3,58 @@ import ./catalog/finishing { FrameSize, Paint }
 import ./catalog/parts { Part, Slot }
 import ./rules/bench { Bench }
 import ./rules/build { Build }
+import ./rules/offers { Offer }
 import ./rules/starters { Starter }
 
 pub var bench = Bench(Starter.gravel.bike)
 pub var open_slot = Slot.frame
 
+// A part that was chosen but can't go on yet.
+pub var wanted: Part? = none
+
+// Which of its offers is drawn. If none is, the clash itself is drawn.
+pub var preview_index: Int? = none
+
 pub live bike = @bench.bike
 
-pub fn open_shelf(slot: Slot) { @open_slot = slot }
+// These follow the bench, so an offer can't outlive a lock that's put on after it was shown.
+pub live offered: List<Offer> = if @wanted is some(part) { @bench.offers(part) } else { [] }
+pub live previewed: Offer? = if @preview_index is some(index) { @offered.get(index) } else { none }
 
-pub fn choose(part: Part) { _ = @bench.change_to(@bike.with_part(part)) }
+// The bike with the wanted part forced onto it.
+pub live forced: Build = if @wanted is some(part) { @bike.with_part(part) } else { @bike }
 
-pub fn set_paint(paint: Paint) { _ = @bench.change_to(Build { ..@bike, paint }) }
+// What the side view shows.
+pub live shown: Build = @previewed?.chain.outcome else @forced
 
-pub fn set_size(size: FrameSize) { _ = @bench.change_to(Build { ..@bike, size }) }
+pub fn open_shelf(slot: Slot) {
+  close_clash()
+  @open_slot = slot
+}
+
+pub fn choose(part: Part) {
+  close_clash()
+  if not change_to(@bike.with_part(part)) { @wanted = part }
+}
+
+pub fn preview(index: Int?) { @preview_index = index }
+
+pub fn accept(offer: Offer) {
+  if change_to(offer.chain.outcome) { close_clash() }
+}
+
+pub fn close_clash() {
+  @wanted = none
+  @preview_index = none
+}
+
+pub fn set_locked(slots: [Slot], is_locked: Bool) {
+  @preview_index = none
+  for slot in slots { @bench.set_locked(slot, is_locked) }
+}
+
+pub fn set_paint(paint: Paint) { _ = change_to(Build { ..@bike, paint }) }
+
+pub fn set_size(size: FrameSize) { _ = change_to(Build { ..@bike, size }) }
+
+fn change_to(next: Build) -> Bool { @bench.change_to(next) }

@@ -33,6 +33,9 @@
   color: var(--primary-foreground);
 }
 
+.slots :global(svg) { width: 0.8rem; height: 0.8rem }
+.lock { flex: none }
+
 .drawer { display: grid; min-height: 0; margin: 0; padding: 0 }
 .drawer > :global(*) { overflow-y: auto; padding: 0.9rem }
 
@@ -44,7 +47,7 @@
   margin-bottom: 0.75rem;
 }
 
-.shelf h2 { font-size: 1.3rem }
+.shelf h2 { margin: 0; font-size: 1.3rem }
 .shelf header p { font-size: 0.85rem }
 .shelf ul { display: grid; gap: 0.4rem; margin: 0; padding: 0; list-style: none }
 .shelf li { margin: 0 }

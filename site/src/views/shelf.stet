@@ -1,9 +1,11 @@
 // The catalog, a slot at a time.
+import icons { Icon }
 import widgets/tabs
 import ../catalog/parts { Part, Slot }
 import ../drawing/thumbnail { Thumbnail }
 import ../rules/wording
 import ../workshop
+import ./clash { Clash }
 
 pub view Catalog() {
   <aside class="catalog panel" aria-label="Catalog">
@@ -15,10 +17,19 @@ pub view Catalog() {
       selected={workshop.open_slot}
       on.select={workshop.open_shelf(value)}
     >
-      view label(slot) { {slot.title} }
+      view label(slot) {
+        {slot.title}
+        if workshop.bench.is_locked(slot) {
+          <Icon name={icons.lock}/><span class="sr-only">" (locked)"</span>
+        }
+      }
     </tabs.Tabs>
     <tabs.Panel id="slots" class="drawer">
-      <Shelf key={workshop.open_slot} slot={workshop.open_slot}/>
+      if workshop.wanted is some(part) {
+        <Clash part={part}/>
+      } else {
+        <Shelf key={workshop.open_slot} slot={workshop.open_slot}/>
+      }
     </tabs.Panel>
   </aside>
 }
@@ -27,6 +38,7 @@ view Shelf(slot: Slot) {
   <div class="shelf">
     <header>
       <hgroup><h2>{slot.title}</h2><p class="muted">{slot.about}</p></hgroup>
+      <LockButton slot={slot}/>
     </header>
     <ul>
       for row, part in slot.parts() key row { <li><PartCard part={part}/></li> }
@@ -57,4 +69,19 @@ view Verdict(part: Part) {
     some(count) => <span class="badge warning">{count.with_noun("swap", "swaps")}</span>
     none => <span class="badge">"Locked out"</span>
   }
+}
+
+view LockButton(slot: Slot) {
+  is_locked = workshop.bench.is_locked(slot)
+
+  <button
+    class="lock small"
+    class.primary={is_locked}
+    aria-label="Lock the {slot.name}"
+    aria-pressed={is_locked}
+    data-tip="No swap will replace a locked part"
+    on.click={workshop.set_locked([slot], not is_locked)}
+  >
+    if is_locked { <Icon name={icons.lock}/>"Locked" } else { <Icon name={icons.lock_open}/>"Lock" }
+  </button>
 }

@@ -1,0 +1,84 @@
+import test_tabs { BrowserTab, css, open_tab, role }
+import ./helpers { choose, fitted, total }
+
+with test_tabs
+
+fn swaps_in(tab: BrowserTab, offer: Str) -> List<Text> {
+  tab.texts(css(".offer[aria-label='{offer}'] .parts"))
+}
+
+test "a clash is explained, and nothing changes until an offer is taken" {
+  tab = open_tab("/")
+  choose(tab, "Frame", "Albatross Tourer")
+  rear = "The rear wheel has a 12×142 thru-axle, and the frame takes a 10×135 quick-release."
+  front = "The front wheel has a 9×100 quick-release, and the fork takes a 12×100 thru-axle."
+  expect tab.texts(css(".problems p")) == [rear]
+  expect swaps_in(tab, "Closest match") == [
+    "Wheels: Orbit All-Road → Halo Expedition 36",
+    "Fork: Quill Gravel Carbon → Anvil Touring Disc",
+  ]
+  expect tab.texts(css(".swap small")) == [rear, front]
+  expect tab.texts(css(".sum > *")) == ["\u{2212}$414.05", "$2,497.05 in all"]
+  expect total(tab) == "$2,911.10"
+
+  tab.click("Make 2 swaps")
+  expect total(tab) == "$2,497.05"
+  expect fitted(tab) == ["Albatross Tourer"]
+  tab.click(role(:tab, "Fork"))
+  expect fitted(tab) == ["Anvil Touring Disc"]
+}
+
+test "the offer that's pressed is the one that's made, whichever is previewed" {
+  tab = open_tab("/")
+  choose(tab, "Derailleur", "Meridian 11 Short")
+  expect swaps_in(tab, "Closest match") == ["Cassette: Meridian 11–34 → Meridian 11–28"]
+  expect swaps_in(tab, "Costs less") == ["Crankset: Meridian Adventure 46/30 → Meridian Solo 40"]
+  tab.click(css(".offer[aria-label='Closest match'] header button"))
+  tab.click(css(".offer[aria-label='Costs less'] footer button"))
+  expect total(tab) == "$2,829.65"
+}
+
+test "a clash can be left by its button, by Escape or by another tab" {
+  tab = open_tab("/")
+  choose(tab, "Frame", "Shrike Hardtail")
+  expect tab.is_focused(css(".clash"))
+  match each(0..3) {
+    0 => tab.click("Never mind")
+    1 => tab.press("escape")
+    else => tab.click(role(:tab, "Saddle"))
+  }
+
+  expect tab.count(css(".clash")) == 0
+  expect total(tab) == "$2,911.10"
+}
+
+test "locking a part takes it out of the offers that are showing" {
+  tab = open_tab("/")
+  choose(tab, "Derailleur", "Meridian 11 Short")
+  tab.click("Keep my cassette")
+  expect tab.texts(css(".swap strong")) == ["Meridian Solo 52", "Meridian Solo 40"]
+
+  tab.click(css(".offer[aria-label='Costs less'] .swap button"))
+  expect tab.count(css(".offer")) == 0
+  tab.click("Unlock the cassette")
+  expect tab.texts(css(".swap strong")) == ["Meridian 11–28"]
+}
+
+test "a lock shows on the shelves that it narrows" {
+  tab = open_tab("/")
+  tab.click("Lock the frame")
+  tab.click(role(:tab, "Brakes"))
+  expect tab.texts(css(".part .verdict"))
+    == ["Locked out", "Locked out", "1 swap", "Fitted", "Fits"]
+  expect tab.is_visible(role(:tab, "Frame (locked)"))
+}
+
+test "a locked part isn't replaced even by a direct choice, until it's unlocked" {
+  tab = open_tab("/")
+  tab.click(role(:tab, "Saddle"))
+  tab.click("Lock the saddle")
+  tab.click(css(".part strong", text: "Perch Leather"))
+  expect total(tab) == "$2,911.10"
+  tab.click("Unlock the saddle")
+  expect fitted(tab) == ["Perch Leather"]
+}

@@ -1,0 +1,122 @@
+// What takes a shelf's place when the chosen part doesn't fit.
+import icons { Icon }
+import ../catalog/parts { Part }
+import ../rules/build { Build }
+import ../rules/fit
+import ../rules/offers { Merit, Offer }
+import ../rules/sheet
+import ../rules/swaps { Chain, Swap }
+import ../rules/wording
+import ../workshop
+
+pub view Clash(part: Part) {
+  <div class="clash" id="clash" tabindex="-1" autofocus role="group" aria-labelledby="wanted">
+    <header>
+      <h2 id="wanted">"To fit the {part.title()}"</h2>
+      <button class="small" on.click={workshop.close_clash()}>"Never mind"</button>
+    </header>
+    <Problems/>
+    if workshop.offered.is_empty() { <LocksInTheWay part={part}/> }
+    for index, offer in workshop.offered key index { <OfferCard index={index} offer={offer}/> }
+  </div>
+}
+
+view Problems() {
+  broken = fit.broken_rules(workshop.forced)
+
+  if broken.is_empty() { return }
+
+  <ul class="problems" aria-label="What clashes">
+    for rule in broken {
+      <li>
+        <span class="pin" aria-hidden="true">"!"</span><p>{wording.clash(rule, workshop.forced)}</p>
+      </li>
+    }
+  </ul>
+}
+
+view LocksInTheWay(part: Part) {
+  slots = workshop.bench.locks_against(part)
+  names = wording.listed(slots.map(slot => Text(slot.name)))
+
+  <div class="blocked">
+    <Icon name={icons.lock}/>
+    <p>"There's no way to fit it that keeps everything you've locked."</p>
+    <button
+      on.click={
+        workshop.set_locked(slots, false)
+        workshop.choose(part)
+      }
+    >
+      "Unlock the {names}"
+    </button>
+  </div>
+}
+
+table heading(merit: Merit) -> Text {
+  :closest     => "Closest match"
+  :cheapest    => "Costs less"
+  :keeps(slot) => "Keeps your {slot.name}"
+}
+
+view OfferCard(index: Int, offer: Offer) {
+  Chain { swaps, outcome } = offer.chain
+  total = sheet.total(outcome)
+  is_previewed = workshop.preview_index == index
+
+  <section class="offer" class.previewed={is_previewed} aria-label={heading(offer.merit)}>
+    <header>
+      <h3>{heading(offer.merit)}</h3>
+      <button
+        class="small ghost"
+        aria-pressed={is_previewed}
+        on.click={workshop.preview(if is_previewed { none } else { index })}
+      >
+        <Icon name={icons.eye}/>"Preview"
+      </button>
+    </header>
+    <ol>
+      for step, swap in swaps key swap.part.slot() {
+        <SwapRow number={step + 1} swap={swap} before={made(swaps[..step], workshop.forced)}/>
+      }
+    </ol>
+    <footer>
+      <p class="sum">
+        <strong>{wording.price_change(total - sheet.total(workshop.bike))}</strong>
+        <small class="muted">"{wording.dollars(total)} in all"</small>
+      </p>
+      <button class.primary={index == 0} on.click={workshop.accept(offer)}>
+        if swaps.is_empty() { "Fit it" } else { "Make {swaps.size.with_noun("swap", "swaps")}" }
+      </button>
+    </footer>
+  </section>
+}
+
+fn made(swaps: [Swap], start: Build) -> Build {
+  var so_far = start
+  for swap in swaps { so_far = so_far.with_part(swap.part) }
+  so_far
+}
+
+view SwapRow(number: Int, swap: Swap, before: Build) {
+  slot = swap.part.slot()
+
+  <li class="swap">
+    <span class="pin" aria-hidden="true">{number}</span>
+    <div>
+      <p class="parts">
+        <span class="muted">"{slot.title}: {before.part(slot).title()} → "</span>
+        <strong>{swap.part.title()}</strong>
+      </p>
+      <small class="muted">{wording.clash(swap.reason, before)}</small>
+    </div>
+    <button
+      class="small ghost icon"
+      aria-label="Keep my {slot.name}"
+      data-tip="Lock my {slot.name}, and find another way"
+      on.click={workshop.set_locked([slot], true)}
+    >
+      <Icon name={icons.lock_open}/>
+    </button>
+  </li>
+}
