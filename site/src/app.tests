@@ -29,11 +29,3 @@ test "paint and size cost nothing" {
   expect tab.is_visible("For riders 183–196 cm")
   expect total(tab) == "$2,911.10"
 }
-
-test "a tire is drawn at its real size, resting on the ground" {
-  tab = open_tab("/")
-  choose(tab, "Tires", "Whippet Cotton 28")
-  tire = css(".stage g:nth-child(2) > [data-part=tires] circle:first-child")
-  expect ["cy", "r", "stroke-width"].map(name => tab.attribute(tire, name) else "")
-    == ["-339", "325", "28"]
-}

@@ -1,6 +1,7 @@
 // The whole bicycle, seen from its right. It goes in an <svg> whose units are millimeters.
 import ../catalog/parts { Slot }
 import ../geometry/layout { Layout }
+import ../geometry/point { Point }
 import ../rules/build { Build }
 import ./brakes { Calipers, Rotor }
 import ./cockpit { HandlebarArt, LeversArt, SaddleArt, Seatpost }
@@ -11,45 +12,83 @@ import ./motion { Motion }
 import ./pen { Turned }
 import ./wheels { TireArt, WheelArt }
 
-// The parts are in order from the far side to the near one.
-pub view Bicycle(build: Build, layout: Layout, moved: Motion = Motion {}) {
-  Layout { shape, rear_axle, front_axle, bracket, .. } = layout
+// These are in order from the far side to the near one.
+table Layer  | slot: Slot {
+  far_crank  | :crankset
+  rotors     | :brakes
+  wheels     | :wheels
+  tires      | :tires
+  cassette   | :cassette
+  fenders    | :extras
+  calipers   | :brakes
+  seatpost   | :saddle
+  saddle     | :saddle
+  frame      | :frame
+  fork       | :fork
+  chainrings | :crankset
+  chain      | :cassette
+  luggage    | :extras
+  handlebar  | :handlebar
+  levers     | :levers
+  derailleur | :derailleur
+  near_crank | :crankset
+}
 
-  <g style.color={build.paint.color} stroke-linecap="round" stroke-linejoin="round">
-    <Layer slot={:crankset}>
-      <Crank bracket={bracket} angle={moved.cranks + 180.0} of={:gunmetal}/>
-    </Layer>
-    for end, axle in [rear_axle, front_axle] key end {
-      <Turned around={axle} degrees={moved.wheels}>
-        <Layer slot={:brakes}><Rotor brakes={build.brakes} axle={axle}/></Layer>
-        <Layer slot={:wheels}><WheelArt wheels={build.wheels} shape={shape} axle={axle}/></Layer>
-        <Layer slot={:tires}><TireArt tires={build.tires} shape={shape} axle={axle}/></Layer>
-      </Turned>
+pub view Bicycle(
+  build: Build,
+  layout: Layout,
+  moved: Motion = Motion {},
+  slots: [Slot] = Slot.all,
+  on.pick: Slot,
+) {
+  <g class="bicycle" style.color={build.paint.color} stroke-linecap="round" stroke-linejoin="round">
+    for layer in Layer.all if slots.has(layer.slot) {
+      <g data-layer={layer.name} on.click={on.pick(layer.slot)}>
+        <LayerArt layer={layer} build={build} layout={layout} moved={moved}/>
+      </g>
     }
-    <Layer slot={:cassette}>
-      <Turned around={rear_axle} degrees={moved.wheels}>
-        <CassetteArt cassette={build.cassette} axle={rear_axle}/>
-      </Turned>
-    </Layer>
-    <Layer slot={:extras}><Fenders extras={build.extras} layout={layout}/></Layer>
-    <Layer slot={:brakes}><Calipers brakes={build.brakes} layout={layout}/></Layer>
-    <Layer slot={:saddle}>
-      <Seatpost layout={layout}/><SaddleArt saddle={build.saddle} layout={layout}/>
-    </Layer>
-    <Layer slot={:frame}><FrameArt frame={build.frame} layout={layout}/></Layer>
-    <Layer slot={:fork}><ForkArt fork={build.fork} layout={layout}/></Layer>
-    <Layer slot={:crankset}>
-      <Chainrings crankset={build.crankset} bracket={bracket} angle={moved.cranks}/>
-    </Layer>
-    <Layer slot={:cassette}><ChainArt layout={layout} travel={moved.chain}/></Layer>
-    <Layer slot={:extras}><LuggageArt extras={build.extras} layout={layout}/></Layer>
-    <Layer slot={:handlebar}><HandlebarArt handlebar={build.handlebar} layout={layout}/></Layer>
-    <Layer slot={:levers}>
-      <LeversArt levers={build.levers} handlebar={build.handlebar} layout={layout}/>
-    </Layer>
-    <Layer slot={:derailleur}><DerailleurArt layout={layout}/></Layer>
-    <Layer slot={:crankset}><Crank bracket={bracket} angle={moved.cranks} of={:carbon}/></Layer>
   </g>
 }
 
-view Layer(slot: Slot, children: view()) { <g data-part={slot.name}>children()</g> }
+view LayerArt(layer: Layer, build: Build, layout: Layout, moved: Motion) {
+  Layout { shape, rear_axle, bracket, .. } = layout
+
+  match layer {
+    :far_crank => <Crank bracket={bracket} angle={moved.cranks + 180.0} of={:gunmetal}/>
+    :rotors => <OnBothAxles layout={layout} degrees={moved.wheels}>
+      view part(axle) { <Rotor brakes={build.brakes} axle={axle}/> }
+    </OnBothAxles>
+    :wheels => <OnBothAxles layout={layout} degrees={moved.wheels}>
+      view part(axle) {
+        <WheelArt wheels={build.wheels} shape={shape} axle={axle}/>
+      }
+    </OnBothAxles>
+    :tires => <OnBothAxles layout={layout} degrees={moved.wheels}>
+      view part(axle) {
+        <TireArt tires={build.tires} shape={shape} axle={axle}/>
+      }
+    </OnBothAxles>
+    :cassette => <Turned around={rear_axle} degrees={moved.wheels}>
+      <CassetteArt cassette={build.cassette} axle={rear_axle}/>
+    </Turned>
+    :fenders => <Fenders extras={build.extras} layout={layout}/>
+    :calipers => <Calipers brakes={build.brakes} layout={layout}/>
+    :seatpost => <Seatpost layout={layout}/>
+    :saddle => <SaddleArt saddle={build.saddle} layout={layout}/>
+    :frame => <FrameArt frame={build.frame} layout={layout}/>
+    :fork => <ForkArt fork={build.fork} layout={layout}/>
+    :chainrings => <Chainrings crankset={build.crankset} bracket={bracket} angle={moved.cranks}/>
+    :chain => <ChainArt layout={layout} travel={moved.chain}/>
+    :luggage => <LuggageArt extras={build.extras} layout={layout}/>
+    :handlebar => <HandlebarArt handlebar={build.handlebar} layout={layout}/>
+    :levers => <LeversArt levers={build.levers} handlebar={build.handlebar} layout={layout}/>
+    :derailleur => <DerailleurArt layout={layout}/>
+    :near_crank => <Crank bracket={bracket} angle={moved.cranks} of={:carbon}/>
+  }
+}
+
+view OnBothAxles(layout: Layout, degrees: F64, part: view(Point)) {
+  for end, axle in [layout.rear_axle, layout.front_axle] key end {
+    <Turned around={axle} degrees={degrees}>part(axle)</Turned>
+  }
+}

@@ -60,14 +60,13 @@ view SteelBlades(layout: Layout) {
 
 view CarbonBlades(layout: Layout) {
   Layout { front_axle, .. } = layout
-  (back, front) = (layout.on_fork(0.0, -22.0), layout.on_fork(0.0, 24.0))
+  (back, front) = (layout.on_fork(-20.0, -22.0), layout.on_fork(-20.0, 22.0))
 
   <Fill
     path="M{back} L{front} L{front_axle.plus(10.0, -4.0)} L{front_axle.plus(-10.0, 4.0)} Z"
     of={:paint}
   />
   <Tube path="M{layout.on_fork(24.0)} L{front_axle}" width={22.0}/>
-  <Line from={back} to={front} width={6.0} of={:carbon}/>
   <Dropout at={layout.front_axle}/>
 }
 

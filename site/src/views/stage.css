@@ -5,6 +5,14 @@
   background: var(--paper);
 }
 
+.stage svg { overflow: visible }
+.stage :global(.bicycle) { cursor: pointer; transition: color 0.4s }
+.stage :global(.halo) { transition: fill 0.4s }
+
+.caption { position: absolute; inset: 0.9rem auto auto 1.1rem; background: none; pointer-events: none }
+.caption h2 { margin: 0; color: var(--ink); font-family: var(--font-heading); font-size: clamp(1rem, 2.1vw, 1.75rem) }
+.caption p { margin: 0 0 0.3rem; color: var(--pencil); font-size: clamp(0.7rem, 1.2vw, 0.9rem) }
+
 .finish {
   display: flex;
   flex-wrap: wrap;

@@ -1,25 +1,62 @@
-// The side view, with the controls and figures around it.
+// The side view, with the controls around it.
 import extra/zoomable { Zoomable }
 import ../catalog/finishing { FrameSize, Paint }
+import ../drawing/backdrop { Backdrop, Wheelbase }
 import ../drawing/bicycle { Bicycle }
+import ../drawing/pins { ClashPins, SwapPins }
 import ../geometry/layout { Layout }
 import ../geometry/shape { Shape }
+import ../rules/fit { Rule }
+import ../rules/gears
+import ../rules/sheet
+import ../rules/wording
 import ../workshop
+import ./easing { gliding }
 
 pub view Stage() {
-  bike = workshop.bike
+  live build = workshop.shown
+
+  // If the chain would sag, it's put in the gear that shows it.
+  live gear = if Rule.chain_slack.holds(@build) { gears.cruising } else { gears.slackest(@build) }
+  live eased = gliding(Shape(@build, @gear))
+  live layout = Layout(@eased.shape)
 
   <section class="stage panel" aria-label="Your bicycle">
     <Zoomable label="Side view" class="light" fills={true}>
       <svg
-        viewBox="-1100 -1290 2200 1420"
+        viewBox="-1080 -1300 2160 1430"
         role="img"
-        aria-label="{bike.paint.title} {bike.frame.title}, to scale"
+        aria-label="{@build.paint.title} {@build.frame.title}, to scale"
       >
-        <Bicycle build={bike} layout={Layout(Shape(bike))}/>
+        <Backdrop paint={@build.paint}/>
+        <Wheelbase layout={@layout}/>
+        <Bicycle build={@build} layout={@layout} on.pick={workshop.open_shelf(value)}/>
+        <ClashPins build={@build} layout={@layout}/>
+        if workshop.previewed is some(offer) {
+          <SwapPins swaps={offer.chain.swaps} build={@build} layout={@layout}/>
+        }
       </svg>
     </Zoomable>
+    <Caption/>
   </section>
+}
+
+view Caption() {
+  build = workshop.shown
+  clashes = fit.broken_rules(build).size
+  head_angle = Layout(Shape(build)).head_angle
+
+  <div class="caption light">
+    <h2>{build.frame.title}</h2>
+    <p>
+      "{wording.kilograms(sheet.grams(build))} · {gears.count(build)} gears · {head_angle.to_fixed(1)}° steering"
+    </p>
+    if clashes > 0 {
+      <span class="badge danger">{clashes.with_noun("clash", "clashes")}</span>
+    } else if workshop.wanted is not none {
+      <span class="badge primary">"Not fitted yet"</span>
+    }
+  </div>
 }
 
 pub view Finish() {

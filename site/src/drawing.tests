@@ -1,0 +1,64 @@
+import test_tabs { BrowserTab, css, open_tab, role, wait }
+import ./helpers { choose, fitted }
+
+with test_tabs
+
+// The rear tire's center height, middle radius and thickness.
+fn tire(tab: BrowserTab) -> List<Text> {
+  circle = css(".stage [data-layer=tires] > g:first-child > circle:first-child")
+  ["cy", "r", "stroke-width"].map(name => tab.attribute(circle, name) else "")
+}
+
+test "a tire glides to its real size, resting on the ground, even if it's changed midway" {
+  tab = open_tab("/")
+  choose(tab, "Tires", "Terrier 50")
+  wait(100ms)
+  choose(tab, "Tires", "Whippet Cotton 28")
+  wait(1s)
+  expect tire(tab) == ["-339", "325", "28"]
+}
+
+test "with reduced motion, the drawing changes at once" {
+  tab = open_tab("/")
+  tab.set_reduced_motion(true)
+  choose(tab, "Tires", "Lurcher 32")
+  expect tire(tab) == ["-343", "327", "32"]
+}
+
+// By hand, it's √(435² - 72²) + 385 + 550 cos 71° + 50 sin 71°, and a size adds 14 + 22 cos 71°.
+test "the wheelbase follows the frame's size" {
+  tab = open_tab("/")
+  expect tab.texts(css(".wheelbase")) == ["1040 mm wheelbase"]
+  expect tab.texts(css(".caption p")) == ["8.89 kg · 22 gears · 71.0° steering"]
+  tab.click("Small")
+  wait(1s)
+  expect tab.texts(css(".wheelbase")) == ["1019 mm wheelbase"]
+}
+
+test "the drawing shows the clash, then a preview, and then the bike again" {
+  tab = open_tab("/")
+  tab.set_reduced_motion(true)
+  before = tire(tab)
+  choose(tab, "Frame", "Swift Carbon Racer")
+  expect tab.is_visible(role(:img, "Lagoon Swift Carbon Racer, to scale"))
+  expect tab.texts(css(".stage .pin text")) == ["!"]
+  expect tab.texts(css(".caption .badge")) == ["1 clash"]
+
+  tab.click("Preview")
+  expect tab.texts(css(".stage .pin text")) == ["1"]
+  expect tab.texts(css(".caption .badge")) == ["Not fitted yet"]
+  expect tire(tab) == ["-343", "327", "32"]
+
+  tab.click("Never mind")
+  expect tab.count(css(".stage .pin")) == 0
+  expect tire(tab) == before
+}
+
+test "clicking a part of the drawing opens its shelf" {
+  tab = open_tab("/")
+  box = tab.bounding_box(css(".stage [data-layer=saddle]"))
+  tab.point_at(css(".stage [data-layer=saddle]"), box.width / 2.0, box.height / 2.0)
+  tab.pointer_down()
+  tab.pointer_up()
+  expect fitted(tab) == ["Perch All-Day"]
+}
