@@ -27,6 +27,8 @@ main {
   gap: 0.75rem 1rem;
 }
 
+.results { display: grid; grid-template-columns: minmax(0, 1fr); gap: 0.75rem; align-content: start }
+
 .parts {
   position: sticky;
   top: var(--bar-height);

@@ -3,6 +3,7 @@ import site
 import widgets/tooltips
 import ./rules/sheet
 import ./rules/wording
+import ./views/checks { Checks }
 import ./views/shelf { Catalog }
 import ./views/stage { Finish, Stage }
 import ./workshop
@@ -21,6 +22,9 @@ view Page() {
       <div class="drawing"><Stage/></div>
       <Finish/>
       <div class="parts"><Catalog/></div>
+      <div class="results">
+        <Checks build={workshop.shown}/>
+      </div>
     </main>
     <tooltips.Tooltips/>
   </div>
