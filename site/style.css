@@ -10,7 +10,6 @@
   --paper: light-dark(#fcf9f2, #e4ded0);
   --ink: #2c2a26;
   --pencil: #6b655a;
-  --alarm: #c62f22;
   --bar-height: 3.75rem;
 }
 

@@ -4,6 +4,7 @@ import widgets/tooltips
 import ./rules/sheet
 import ./rules/wording
 import ./views/checks { Checks }
+import ./views/gear_chart { GearChart }
 import ./views/shelf { Catalog }
 import ./views/stage { Finish, Stage }
 import ./workshop
@@ -24,6 +25,7 @@ view Page() {
       <div class="parts"><Catalog/></div>
       <div class="results">
         <Checks build={workshop.shown}/>
+        <GearChart bike={workshop.bike}/>
       </div>
     </main>
     <tooltips.Tooltips/>

@@ -7,8 +7,8 @@
   list-style: none;
 }
 
-.check { --tone: light-dark(#2e7d4f, #62c58b); display: grid; gap: 0.1rem; margin: 0; padding: 0.7rem 0.9rem }
-.check.failed { --tone: light-dark(var(--alarm), #ff8a7d); border-color: var(--tone) }
+.check { --tone: var(--success); display: grid; gap: 0.1rem; margin: 0; padding: 0.7rem 0.9rem }
+.check.failed { --tone: var(--destructive); border-color: var(--tone) }
 h3 { display: flex; align-items: center; gap: 0.35rem; margin: 0; color: var(--tone); font-size: 0.85rem }
 strong { font-size: 1.15rem }
 small { color: var(--muted-foreground); font-size: 0.78rem }

@@ -23,11 +23,11 @@ small { display: block; font-size: 0.78rem; line-height: 1.35 }
 .problems {
   padding: 0.65rem 0.75rem;
   border-radius: 10px;
-  background: color-mix(in srgb, var(--alarm) 11%, var(--card));
+  background: var(--destructive-soft);
   font-size: 0.85rem;
 }
 
-.problems .pin { background: var(--alarm); color: white }
+.problems .pin { background: var(--destructive-fill); color: var(--destructive-foreground) }
 
 .offer {
   display: grid;

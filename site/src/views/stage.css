@@ -9,6 +9,7 @@
 .stage :global(.bicycle) { cursor: pointer; transition: color 0.4s }
 .stage :global(.halo) { transition: fill 0.4s }
 
+.corner { position: absolute; inset: auto auto 0.5rem 0.5rem; background: none }
 .caption { position: absolute; inset: 0.9rem auto auto 1.1rem; background: none; pointer-events: none }
 .caption h2 { margin: 0; color: var(--ink); font-family: var(--font-heading); font-size: clamp(1rem, 2.1vw, 1.75rem) }
 .caption p { margin: 0 0 0.3rem; color: var(--pencil); font-size: clamp(0.7rem, 1.2vw, 0.9rem) }

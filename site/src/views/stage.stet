@@ -6,18 +6,25 @@ import ../drawing/bicycle { Bicycle }
 import ../drawing/pins { ClashPins, SwapPins }
 import ../geometry/layout { Layout }
 import ../geometry/shape { Shape }
+import ../ride
 import ../rules/fit { Rule }
 import ../rules/gears
 import ../rules/sheet
 import ../rules/wording
 import ../workshop
 import ./easing { gliding }
+import ./gear_chart { PedalButton }
 
 pub view Stage() {
   live build = workshop.shown
 
   // If the chain would sag, it's put in the gear that shows it.
-  live gear = if Rule.chain_slack.holds(@build) { gears.cruising } else { gears.slackest(@build) }
+  live gear = if Rule.chain_slack.holds(@build) {
+    ride.preferred_gear
+  } else {
+    gears.slackest(@build)
+  }
+
   live eased = gliding(Shape(@build, @gear))
   live layout = Layout(@eased.shape)
 
@@ -30,7 +37,12 @@ pub view Stage() {
       >
         <Backdrop paint={@build.paint}/>
         <Wheelbase layout={@layout}/>
-        <Bicycle build={@build} layout={@layout} on.pick={workshop.open_shelf(value)}/>
+        <Bicycle
+          build={@build}
+          layout={@layout}
+          moved={ride.moved}
+          on.pick={workshop.open_shelf(value)}
+        />
         <ClashPins build={@build} layout={@layout}/>
         if workshop.previewed is some(offer) {
           <SwapPins swaps={offer.chain.swaps} build={@build} layout={@layout}/>
@@ -38,6 +50,7 @@ pub view Stage() {
       </svg>
     </Zoomable>
     <Caption/>
+    <div class="corner light"><PedalButton/></div>
   </section>
 }
 
