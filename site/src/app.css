@@ -46,3 +46,10 @@ main {
   .drawing { position: sticky; top: 0; z-index: 2; padding-block: 0.25rem; background: var(--desk) }
   .parts { position: static; height: auto }
 }
+
+/* A printout has the build sheet, and then the gear chart. */
+@media print {
+  .bar, .drawing, .parts, main :global(.finish), main :global(.checks) { display: none }
+  main { display: block }
+  .results :global(.sheet) { order: -1 }
+}

@@ -18,7 +18,7 @@ test "a clash is explained, and nothing changes until an offer is taken" {
     "Fork: Quill Gravel Carbon → Anvil Touring Disc",
   ]
   expect tab.texts(css(".swap small")) == [rear, front]
-  expect tab.texts(css(".sum > *")) == ["\u{2212}$414.05", "$2,497.05 in all"]
+  expect tab.texts(css(".offer .sum > *")) == ["\u{2212}$414.05", "$2,497.05 in all"]
   expect total(tab) == "$2,911.10"
 
   tab.click("Make 2 swaps")

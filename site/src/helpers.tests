@@ -8,3 +8,13 @@ pub fn choose(tab: BrowserTab, shelf: Str, title: Str) {
 pub fn total(tab: BrowserTab) -> Text { tab.texts(css(".bar .total")).join("") }
 
 pub fn fitted(tab: BrowserTab) -> List<Text> { tab.texts(css(".part[aria-pressed=true] strong")) }
+
+pub fn sheet_titles(tab: BrowserTab) -> List<Text> {
+  tab.texts(css(".sheet tbody td:nth-child(2)"))
+}
+
+pub fn open_code(tab: BrowserTab, typed: Str) {
+  tab.click("Open a code")
+  tab.type("Code or link", typed)
+  tab.click("Open")
+}

@@ -3,6 +3,7 @@ import ./catalog/finishing { FrameSize, Paint }
 import ./catalog/parts { Part, Slot }
 import ./rules/bench { Bench }
 import ./rules/build { Build }
+import ./rules/fit { Bike }
 import ./rules/offers { Offer }
 import ./rules/starters { Starter }
 
@@ -56,5 +57,11 @@ pub fn set_locked(slots: [Slot], is_locked: Bool) {
 pub fn set_paint(paint: Paint) { _ = change_to(Build { ..@bike, paint }) }
 
 pub fn set_size(size: FrameSize) { _ = change_to(Build { ..@bike, size }) }
+
+// This isn't a swap but another bicycle, so the locks go with the old one.
+pub fn start_from(other: Bike) {
+  close_clash()
+  @bench = Bench(other)
+}
 
 fn change_to(next: Build) -> Bool { @bench.change_to(next) }

@@ -30,6 +30,12 @@ pub fn decode(text: Str) -> Bike {
   Bike.of(found) else fail CodeError.parts_clash
 }
 
+// The code in a link to the page. Any other text is given back as it is.
+pub fn within_link(text: Str) -> Str {
+  (_, some(rest)) = text.cut_text("bike=") else return text
+  rest.cut('&').0.cut('#').0
+}
+
 pub proof fn restores_the_same_bike(bike: Bike) {
   claim decode(encode(bike)) succeeds and decode(encode(bike)) == bike
 }

@@ -41,3 +41,6 @@ test "a code that can't be a bicycle says why" {
   (plain, weighted) = check_digits(rows)
   expect decode(spell(rows + [plain, weighted])) fails CodeError.unknown_part
 }
+
+expect within_link("https://example.com/shop/?bike=AB-CD&from=mail#top") == "AB-CD"
+expect within_link("AB-CD") == "AB-CD"

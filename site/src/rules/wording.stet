@@ -2,6 +2,7 @@
 import ../catalog/parts { Part }
 import ../catalog/standards { Usd }
 import ./build { Build }
+import ./code { CodeError }
 import ./fit { Rule }
 
 pub fn dollars(amount: Usd) -> Text {
@@ -99,4 +100,12 @@ pub fn features(part: Part) -> Text {
 
 fn eyelets(has_eyelets: Bool) -> Str {
   if has_eyelets { " · eyelets" } else { "" }
+}
+
+pub table code_problem(error: CodeError) -> Text {
+  :strange_symbol     => "A code has only letters and digits, and never 0, 1, I, L or O."
+  :wrong_length(size) => "A code has {code.symbol_count} letters and digits, and this has {size}."
+  :mistyped           => "Something in that code is mistyped. Check it again."
+  :unknown_part       => "That code names a part that isn't in this catalog."
+  :parts_clash        => "That code names parts that don't fit together."
 }

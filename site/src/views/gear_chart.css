@@ -65,3 +65,8 @@ h2 { font-size: 1.3rem }
     .engaged { grid-template-columns: 1fr }
   }
 }
+
+@media print {
+  .gears { break-inside: avoid }
+  .pace, .engaged, .key span { display: none }
+}

@@ -1,0 +1,66 @@
+import test_tabs { css, open_tab, role }
+import ./helpers { choose, open_code, sheet_titles, total }
+
+with test_tabs
+
+const tourer_code = "5646-4533-2345-34Y4"
+
+test "a code opens its parts, and the sheet's prices add up to its total" {
+  tab = open_tab("/")
+  open_code(tab, tourer_code)
+  expect tab.texts(css(".sheet tbody td")).chunks(4).map(cells => cells.join(" | ")) == [
+    "Frame | Albatross Tourer | 2,450 g | $724.95",
+    "Fork | Anvil Touring Disc | 1,100 g | $149.00",
+    "Wheels | Halo Expedition 36 | 2,250 g | $339.95",
+    "Tires | Terrier 40 | 940 g | $119.90",
+    "Brakes | Anchor Cable Disc | 590 g | $129.00",
+    "Crankset | Packhorse Triple 48/36/26 | 1,350 g | $139.95",
+    "Cassette | Packhorse 11–34 | 660 g | $56.50",
+    "Derailleur | Packhorse 9 Long | 310 g | $52.50",
+    "Levers | Packhorse Drop 3×9 | 520 g | $139.00",
+    "Handlebar | Tiller Shallow Flare | 540 g | $114.95",
+    "Saddle | Perch Leather | 830 g | $174.50",
+    "Extras | Mule Grand Tour Kit | 2,620 g | $239.50",
+  ]
+  expect tab.texts(css(".sheet .sum > *")) == ["Total", "14.16 kg", "$2,379.70"]
+  expect total(tab) == "$2,379.70"
+  expect tab.is_visible("Albatross Tourer in Moss, size Medium")
+}
+
+test "a copied code or link gives a friend the same bicycle, whatever they had locked" {
+  tab = open_tab("/")
+  choose(tab, "Saddle", "Perch Leather")
+  tab.click("Plum")
+  tab.click("Large")
+  tab.click(each("Copy code", "Copy link"))
+
+  friend = open_tab("/", browser: "friend")
+  friend.click(role(:tab, "Saddle"))
+  friend.click("Lock the saddle")
+  open_code(friend, tab.copied() else "")
+  expect sheet_titles(friend) == sheet_titles(tab)
+  expect friend.is_visible("Plover Gravel in Plum, size Large")
+}
+
+test "a part that's only being tried isn't on the sheet or in the code" {
+  tab = open_tab("/")
+  choose(tab, "Frame", "Swift Carbon Racer")
+  tab.click("Preview")
+  expect sheet_titles(tab)[0] == "Plover Gravel"
+  tab.click("Share")
+  expect tab.texts(css("dialog code")) == ["4456-5455-4332-3628"]
+}
+
+test "a mistyped code is explained, and changes nothing" {
+  tab = open_tab("/")
+  open_code(tab, "5646-4533")
+  expect tab.texts(css("dialog .alert")) == ["A code has 16 letters and digits, and this has 8."]
+
+  tab.type("Code or link", "5646-4533-2354-34Y4")
+  expect tab.count(css("dialog .alert")) == 0
+  tab.click("Open")
+  expect tab.texts(css("dialog .alert")) == ["Something in that code is mistyped. Check it again."]
+
+  tab.click("Cancel")
+  expect total(tab) == "$2,911.10"
+}

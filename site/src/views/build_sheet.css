@@ -1,0 +1,28 @@
+.sheet { display: grid; grid-template-columns: minmax(0, 1fr); gap: 0.75rem; padding: 1rem 1.25rem 1.25rem }
+header { display: flex; align-items: start; justify-content: space-between; gap: 1rem }
+header button { flex: none }
+h2, p { margin: 0 }
+h2 { font-size: 1.3rem }
+.portrait { display: none }
+
+.sum {
+  display: grid;
+  grid-template-columns: 1fr auto auto;
+  gap: 1.5rem;
+  align-items: baseline;
+  padding: 0.75rem 0.75rem 0.25rem;
+  border-top: 2px solid var(--foreground);
+}
+
+.sum strong { font-size: 1.3rem; font-variant-numeric: tabular-nums }
+
+@media screen and (max-width: 34rem) {
+  .sheet { padding-inline: 0.75rem }
+  /* There's no room for the weights. */
+  .sheet :global(tr > :nth-child(3)) { display: none }
+}
+
+@media print {
+  header button { display: none }
+  .portrait { display: block; width: 10cm; margin-inline: auto }
+}
