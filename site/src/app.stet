@@ -1,5 +1,6 @@
 import icons { Icon }
 import site
+import widgets/shortcuts
 import widgets/toasts
 import widgets/tooltips
 import ./rules/sheet
@@ -14,8 +15,29 @@ import ./workshop
 
 const config = site.Config { base: "./" }
 
+type Shortcut = undo | redo | close_clash
+
+const commands = [
+  shortcuts.Command { id: Shortcut.undo, label: "Undo", keys: "mod+z" },
+  shortcuts.Command { id: Shortcut.redo, label: "Redo", keys: "mod+shift+z" },
+  shortcuts.Command { id: Shortcut.close_clash, label: "Never mind", keys: "escape" },
+]
+
+fn run(shortcut: Shortcut) {
+  match shortcut {
+    :undo => workshop.step_back()
+    :redo => workshop.step_forward()
+    :close_clash => workshop.close_clash()
+  }
+}
+
 view Page() {
-  <div class="page" on.keydown.escape={workshop.close_clash()}>
+  var listener = shortcuts.Listener()
+
+  <div
+    class="page"
+    on.keydown={if @listener.press(event, commands) is some(shortcut) { run(shortcut) }}
+  >
     <header class="bar">
       <h1><Icon name={icons.bike}/>"Build Your Own Bicycle"</h1>
       <Toolbar/>

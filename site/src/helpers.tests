@@ -18,3 +18,8 @@ pub fn open_code(tab: BrowserTab, typed: Str) {
   tab.type("Code or link", typed)
   tab.click("Open")
 }
+
+pub fn start_from(tab: BrowserTab, starter: Str) {
+  tab.click("Showroom")
+  tab.click(css(".showroom strong", text: starter))
+}

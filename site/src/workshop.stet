@@ -1,4 +1,5 @@
 // The page's state: what's on the bench, and what the customer is looking at.
+import extra/undo
 import ./catalog/finishing { FrameSize, Paint }
 import ./catalog/parts { Part, Slot }
 import ./rules/bench { Bench }
@@ -8,6 +9,7 @@ import ./rules/offers { Offer }
 import ./rules/starters { Starter }
 
 pub var bench = Bench(Starter.gravel.bike)
+pub var history = undo.History<Bench>.new()
 pub var open_slot = Slot.frame
 
 // A part that was chosen but can't go on yet.
@@ -51,7 +53,9 @@ pub fn close_clash() {
 
 pub fn set_locked(slots: [Slot], is_locked: Bool) {
   @preview_index = none
-  for slot in slots { @bench.set_locked(slot, is_locked) }
+  var next = copy @bench
+  for slot in slots { next.set_locked(slot, is_locked) }
+  step_to(next)
 }
 
 pub fn set_paint(paint: Paint) { _ = change_to(Build { ..@bike, paint }) }
@@ -61,7 +65,26 @@ pub fn set_size(size: FrameSize) { _ = change_to(Build { ..@bike, size }) }
 // This isn't a swap but another bicycle, so the locks go with the old one.
 pub fn start_from(other: Bike) {
   close_clash()
-  @bench = Bench(other)
+  step_to(Bench(other))
 }
 
-fn change_to(next: Build) -> Bool { @bench.change_to(next) }
+pub fn step_back() {
+  close_clash()
+  @history.undo(edit @bench)
+}
+
+pub fn step_forward() {
+  close_clash()
+  @history.redo(edit @bench)
+}
+
+// Returns false if a clash or a lock forbids it.
+fn change_to(changed: Build) -> Bool {
+  var next = copy @bench
+  is_allowed = next.change_to(changed)
+  step_to(next)
+  is_allowed
+}
+
+// A lock is a step too, so Undo lifts it before it can change the locked part.
+fn step_to(next: Bench) { @history.change(edit @bench, it => it = next) }
