@@ -2,13 +2,13 @@
 import extra/undo
 import ./catalog/finishing { FrameSize, Paint }
 import ./catalog/parts { Part, Slot }
+import ./memory
 import ./rules/bench { Bench }
 import ./rules/build { Build }
 import ./rules/fit { Bike }
 import ./rules/offers { Offer }
-import ./rules/starters { Starter }
 
-pub var bench = Bench(Starter.gravel.bike)
+pub var bench = memory.last_bench()
 pub var history = undo.History<Bench>.new()
 pub var open_slot = Slot.frame
 
@@ -29,6 +29,13 @@ pub live forced: Build = if @wanted is some(part) { @bike.with_part(part) } else
 
 // What the side view shows.
 pub live shown: Build = @previewed?.chain.outcome else @forced
+
+// A link's bicycle isn't saved over the customer's own until they change it.
+task open_link {
+  if memory.linked_bike() is some(linked) and linked != @bike {
+    @history.change(edit @bench, it => it = Bench(linked))
+  }
+}
 
 pub fn open_shelf(slot: Slot) {
   close_clash()
@@ -70,12 +77,12 @@ pub fn start_from(other: Bike) {
 
 pub fn step_back() {
   close_clash()
-  @history.undo(edit @bench)
+  if @history.undo(edit @bench) { memory.keep(@bench) }
 }
 
 pub fn step_forward() {
   close_clash()
-  @history.redo(edit @bench)
+  if @history.redo(edit @bench) { memory.keep(@bench) }
 }
 
 // Returns false if a clash or a lock forbids it.
@@ -87,4 +94,8 @@ fn change_to(changed: Build) -> Bool {
 }
 
 // A lock is a step too, so Undo lifts it before it can change the locked part.
-fn step_to(next: Bench) { @history.change(edit @bench, it => it = next) }
+fn step_to(next: Bench) {
+  if next == @bench { return }
+  @history.record(replace(edit @bench, next))
+  memory.keep(next)
+}

@@ -1,0 +1,58 @@
+import test_tabs { css, open_tab, role }
+import ./helpers { choose, total }
+
+with test_tabs
+
+const tourer_link = "/?bike=5646-4533-2345-34Y4"
+
+test "the bicycle and its locks outlast a reload, and a later visit" {
+  tab = open_tab("/")
+  choose(tab, "Tires", "Terrier 50")
+  tab.click("Lock the tires")
+  if each(true, false) { tab.reload() } else { tab.visit("/") }
+  expect total(tab) == "$2,924.70" and tab.is_visible(role(:tab, "Tires (locked)"))
+}
+
+test "the address follows the bicycle, through Undo and Redo too" {
+  tab = open_tab(tourer_link)
+  choose(tab, "Saddle", "Perch Blade")
+  changed = "/?bike={tab.texts(css(".sheet code"))[0]}"
+  expect tab.address() == changed
+  tab.click("Undo")
+  expect tab.address() == tourer_link
+  tab.click("Redo")
+  expect tab.address() == changed
+}
+
+test "looking at a friend's link doesn't lose one's own bicycle" {
+  own = open_tab("/")
+  choose(own, "Tires", "Terrier 50")
+
+  linked = open_tab(tourer_link)
+  expect total(linked) == "$2,379.70"
+  expect total(open_tab("/")) == "$2,924.70"
+  linked.click("Undo")
+  expect total(linked) == "$2,924.70"
+}
+
+test "two tabs that are worked on in turn each keep their own bicycle" {
+  (one, other) = (open_tab("/"), open_tab(tourer_link))
+  choose(one, "Tires", "Terrier 50")
+  choose(other, "Saddle", "Perch Blade")
+  one.reload()
+  other.reload()
+  expect (total(one), total(other)) == ("$2,924.70", "$2,424.20")
+}
+
+test "a link that's been cut short says so" {
+  tab = open_tab("/?bike=5646-4533-23")
+  expect tab.has_text(css(".toast"), "The link's bicycle couldn't be opened.")
+  expect total(tab) == "$2,911.10"
+}
+
+test "a damaged save gives the shop's own bicycle" {
+  tab = open_tab("/")
+  tab.store(:local, "bench", each("[", `{"code": "2222", "locked": ["frame"]}`))
+  tab.reload()
+  expect total(tab) == "$2,911.10" and tab.is_visible(role(:tab, "Frame"))
+}
