@@ -11,6 +11,15 @@
   --ink: #2c2a26;
   --pencil: #6b655a;
   --bar-height: 3.75rem;
+  --stage-height: clamp(20rem, 100dvh - 17rem, 44vw);
+}
+
+@media screen and (max-width: 56rem) {
+  :root {
+    --stage-height: min(66vw, 34svh);
+    /* This keeps whatever is scrolled to from ending up under the drawing. */
+    scroll-padding-top: calc(var(--stage-height) + 1.25rem);
+  }
 }
 
 body { background: var(--desk) }

@@ -1,5 +1,4 @@
 .page {
-  --stage-height: clamp(20rem, 100dvh - 17rem, 44vw);
   max-width: 100rem;
   margin-inline: auto;
   padding: 0 1rem 1rem;
@@ -27,6 +26,7 @@ main {
   gap: 0.75rem 1rem;
 }
 
+.builder { display: contents }
 .results { display: grid; grid-template-columns: minmax(0, 1fr); gap: 0.75rem; align-content: start }
 
 .parts {
@@ -39,17 +39,17 @@ main {
 
 /* On a phone it's the drawing that stays in view, while the catalog scrolls under it. */
 @media screen and (max-width: 56rem) {
-  .page { --stage-height: min(66vw, 34dvh); padding-inline: 0.6rem }
+  .page { padding-inline: 0.6rem }
   .bar { position: static; flex-wrap: wrap; padding-block: 0.5rem }
   h1, .total { font-size: 1.1rem }
-  main { display: flex; flex-direction: column }
+  main, .builder { display: flex; flex-direction: column; gap: 0.75rem }
   .drawing { position: sticky; top: 0; z-index: 2; padding-block: 0.25rem; background: var(--desk) }
   .parts { position: static; height: auto }
 }
 
 /* A printout has the build sheet, and then the gear chart. */
 @media print {
-  .bar, .drawing, .parts, main :global(.finish), main :global(.checks) { display: none }
+  .bar, .builder, main :global(.checks) { display: none }
   main { display: block }
   .results :global(.sheet) { order: -1 }
 }

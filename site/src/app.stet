@@ -46,9 +46,11 @@ view Page() {
       </output>
     </header>
     <main>
-      <div class="drawing"><Stage/></div>
-      <Finish/>
-      <div class="parts"><Catalog/></div>
+      <div class="builder">
+        <div class="drawing"><Stage/></div>
+        <Finish/>
+        <div class="parts"><Catalog/></div>
+      </div>
       <div class="results">
         <Checks build={workshop.shown}/>
         <GearChart bike={workshop.bike}/>

@@ -1,4 +1,4 @@
-import test_tabs { BrowserTab, css, role }
+import test_tabs { BrowserTab, css, open_blank_tab, role }
 
 pub fn choose(tab: BrowserTab, shelf: Str, title: Str) {
   tab.click(role(:tab, shelf))
@@ -22,4 +22,11 @@ pub fn open_code(tab: BrowserTab, typed: Str) {
 pub fn start_from(tab: BrowserTab, starter: Str) {
   tab.click("Showroom")
   tab.click(css(".showroom strong", text: starter))
+}
+
+pub fn open_at_size(width: Int, height: Int) -> BrowserTab {
+  tab = open_blank_tab()
+  tab.resize(width, height)
+  tab.visit("/")
+  tab
 }

@@ -1,5 +1,5 @@
 import test_tabs { css, open_tab, wait }
-import ./helpers { choose }
+import ./helpers { choose, open_at_size }
 
 with test_tabs
 
@@ -25,8 +25,7 @@ test "speeds follow the cadence, the unit and the tires" {
 }
 
 test "gears of the same speed line up, and faster ones are further along" {
-  tab = open_tab("/")
-  tab.resize(1400, 900)
+  tab = open_at_size(1400, 900)
   big = tab.bounding_box("46 × 23, 22.5 km/h")
   expect big.x == tab.bounding_box("30 × 15, 22.5 km/h").x
   expect big.x < tab.bounding_box("30 × 13, 26.0 km/h").x

@@ -6,7 +6,7 @@ import ./standards { Usd }
 
 // A place on the bicycle, which always holds exactly one part.
 pub table Slot | title: Str   | about: Str {
-  frame        | "Frame"      | "Everything else has to fit it."
+  frame        | "Frame"      | "Pick any. If it clashes, you'll be offered swaps."
   fork         | "Fork"       | "It holds the front wheel, and its length tilts the frame."
   wheels       | "Wheels"     | "Their axles have to match the frame and the fork."
   tires        | "Tires"      | "Wider is softer, for as long as they clear the frame."

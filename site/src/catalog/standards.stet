@@ -31,7 +31,7 @@ pub table BrakeMount | label: Str {
 }
 
 pub table Pull | label: Str = name {
-  cable
+  cable        | "cable-pull"
   hydraulic
 }
 

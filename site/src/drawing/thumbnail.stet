@@ -29,7 +29,7 @@ pub view Thumbnail(slot: Slot, build: Build) {
 // The center and the side of the square that the part is in.
 fn framing(slot: Slot, build: Build, layout: Layout) -> (Point, F64) {
   match slot {
-    :frame => (layout.rear_axle.toward(layout.head_top, 0.52).plus(0.0, 40.0), 1060.0)
+    :frame => (layout.rear_axle.toward(layout.head_top, 0.52).plus(0.0, 40.0), 1140.0)
     :fork => (layout.crown.toward(layout.front_axle, 0.5), 620.0)
     :wheels => (layout.rear_axle, 700.0)
     :tires => (layout.rear_axle, 860.0)

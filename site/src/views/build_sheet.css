@@ -4,13 +4,16 @@ header button { flex: none }
 h2, p { margin: 0 }
 h2 { font-size: 1.3rem }
 .portrait { display: none }
+.badge { margin-inline-start: 0.5rem }
+.sheet :global(:is(thead, tr, th, td)) { background: none }
 
 .sum {
   display: grid;
   grid-template-columns: 1fr auto auto;
   gap: 1.5rem;
   align-items: baseline;
-  padding: 0.75rem 0.75rem 0.25rem;
+  margin-top: -0.8rem;
+  padding-block: 0.75rem 0.25rem;
   border-top: 2px solid var(--foreground);
 }
 

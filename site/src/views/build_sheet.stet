@@ -45,7 +45,7 @@ view Cell(line: Line, field: Str) {
     "price" => "{wording.dollars(line.price)}"
     else => {
       {line.title}
-      if workshop.bench.is_locked(line.slot) { " " <span class="badge">"Locked"</span> }
+      if workshop.bench.is_locked(line.slot) { <span class="badge">"Locked"</span> }
     }
   }
 }

@@ -10,9 +10,11 @@ import ../rules/wording
 import ../workshop
 
 pub view Clash(part: Part) {
+  task come_into_view { Window.scroll_into_view("wanted") }
+
   <div class="clash" id="clash" tabindex="-1" autofocus role="group" aria-labelledby="wanted">
     <header>
-      <h2 id="wanted">"To fit the {part.title()}"</h2>
+      <h2 id="wanted"><small class="muted">"What it takes to fit "</small>{part.title()}</h2>
       <button class="small" on.click={workshop.close_clash()}>"Never mind"</button>
     </header>
     <Problems/>

@@ -16,7 +16,6 @@
 
 .slots :global([role=tab]) {
   justify-content: center;
-  gap: 0.2rem;
   min-height: 2.1rem;
   margin: 0;
   padding: 0;
@@ -33,7 +32,7 @@
   color: var(--primary-foreground);
 }
 
-.slots :global(svg) { width: 0.8rem; height: 0.8rem }
+.slots :global(svg) { width: 0.8rem; height: 0.8rem; margin-inline-start: 0.2rem }
 .lock { flex: none }
 
 .drawer { display: grid; min-height: 0; margin: 0; padding: 0 }
@@ -76,3 +75,7 @@
 .picture { display: grid; grid-row: span 2; align-self: center; border-radius: 7px; background: var(--paper) }
 .part small { font-size: 0.78rem; line-height: 1.3 }
 .price, .verdict { justify-self: end; font-variant-numeric: tabular-nums }
+
+@media (max-width: 56rem) {
+  .catalog, .drawer > :global(*) { overflow: visible }
+}

@@ -26,3 +26,10 @@
 .choice span { font-size: 0.85rem }
 .swatch { width: 1.6rem; height: 1.6rem; min-height: 0; padding: 0; border-radius: 50% }
 .swatch[aria-pressed=true] { box-shadow: 0 0 0 2px var(--desk), 0 0 0 4px var(--foreground) }
+
+/* On a phone the buttons would cover the wheels, and a pinch or a double tap zooms anyway. */
+@media (max-width: 34rem) {
+  .corner { inset: 0.5rem 0.5rem auto auto }
+  .caption { inset: 0.5rem auto auto 0.7rem }
+  .stage :global(button:not(.pedal)) { display: none }
+}
