@@ -47,3 +47,16 @@ test "the three checks follow the bike, and the part that's being tried" {
   expect tab.texts(css(".check.failed strong, .check.failed small"))
     == ["47 teeth", "The derailleur takes up 39"]
 }
+
+test "after clicking about at random, the sheet still adds up to the total" {
+  set_time_limit(180s)
+  tab = open_tab("/")
+  tab.run_random_steps(60)
+  tab.reload()
+  prices = tab.texts(css(".sheet tbody td:last-child"))
+  expect prices.size == 12 and prices.sum(price => cents(price)) == cents(total(tab))
+}
+
+fn cents(price: Str) -> Int {
+  price.replace("$", "").replace(",", "").replace(".", "").to_int() else panic("it isn't a price")
+}

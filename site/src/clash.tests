@@ -1,5 +1,5 @@
-import test_tabs { BrowserTab, css, open_tab, role }
-import ./helpers { choose, fitted, total }
+import test_tabs { BrowserTab, browser_only, css, open_tab, role }
+import ./helpers { choose, fitted, open_at_size, total }
 
 with test_tabs
 
@@ -81,4 +81,40 @@ test "a locked part isn't replaced even by a direct choice, until it's unlocked"
   expect total(tab) == "$2,911.10"
   tab.click("Unlock the saddle")
   expect fitted(tab) == ["Perch Leather"]
+}
+
+test "the focus goes back to the part that was chosen" {
+  tab = open_tab("/")
+  choose(tab, "Frame", "Albatross Tourer")
+  tab.click(each("Never mind", "Make 2 swaps"))
+  expect tab.is_focused(css(".shelf li:nth-child(4) .part"))
+}
+
+test "a double click on a part doesn't also press the offer that appears under it" {
+  set_time_limit(120s)
+  tab = open_at_size(1400, 900)
+  choose(tab, "Frame", "Albatross Tourer")
+  button = tab.bounding_box("Make 2 swaps")
+  tab.click("Never mind")
+  target = css(".shelf li:nth-child(4) .price")
+  price = tab.bounding_box(target)
+  expect button.y < price.y + price.height / 2.0 < button.y + button.height
+  tab.double_click(target)
+  expect tab.count(css(".clash")) == 1 and total(tab) == "$2,911.10"
+}
+
+test "a double click on an offer doesn't also choose the part that appears under it" {
+  set_time_limit(120s)
+  browser_only()
+  tab = open_at_size(1400, 900)
+  choose(tab, "Frame", "Swift Carbon Racer")
+  tab.double_click("Make 1 swap")
+  expect fitted(tab) == ["Swift Carbon Racer"]
+}
+
+test "clicking the drawing to look at a clash doesn't close it" {
+  tab = open_tab("/")
+  choose(tab, "Frame", "Albatross Tourer")
+  tab.click(css(".stage [data-layer=saddle]"))
+  expect tab.count(css(".clash")) == 1
 }

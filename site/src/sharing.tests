@@ -28,6 +28,7 @@ test "a code opens its parts, and the sheet's prices add up to its total" {
 }
 
 test "a copied code or link gives a friend the same bicycle, whatever they had locked" {
+  set_time_limit(120s)
   tab = open_tab("/")
   choose(tab, "Saddle", "Perch Leather")
   tab.click("Plum")

@@ -12,6 +12,9 @@ pub var bench = memory.last_bench()
 pub var history = undo.History<Bench>.new()
 pub var open_slot = Slot.frame
 
+// The focus goes back to this part when a clash closes.
+pub var last_chosen: Part? = none
+
 // A part that was chosen but can't go on yet.
 pub var wanted: Part? = none
 
@@ -40,10 +43,12 @@ task open_link {
 pub fn open_shelf(slot: Slot) {
   close_clash()
   @open_slot = slot
+  @last_chosen = none
 }
 
 pub fn choose(part: Part) {
   close_clash()
+  @last_chosen = part
   if not change_to(@bike.with_part(part)) { @wanted = part }
 }
 

@@ -1,6 +1,6 @@
 // What takes a shelf's place when the chosen part doesn't fit.
 import icons { Icon }
-import ../catalog/parts { Part }
+import ../catalog/parts { Part, Slot }
 import ../rules/build { Build }
 import ../rules/fit
 import ../rules/offers { Merit, Offer }
@@ -44,15 +44,13 @@ view LocksInTheWay(part: Part) {
   <div class="blocked">
     <Icon name={icons.lock}/>
     <p>"There's no way to fit it that keeps everything you've locked."</p>
-    <button
-      on.click={
-        workshop.set_locked(slots, false)
-        workshop.choose(part)
-      }
-    >
-      "Unlock the {names}"
-    </button>
+    <button on.click={unlock_for(part, slots)}>"Unlock the {names}"</button>
   </div>
+}
+
+fn unlock_for(part: Part, slots: [Slot]) {
+  workshop.set_locked(slots, false)
+  workshop.choose(part)
 }
 
 table heading(merit: Merit) -> Text {
@@ -88,7 +86,7 @@ view OfferCard(index: Int, offer: Offer) {
         <small class="muted">"{wording.dollars(total)} in all"</small>
       </p>
       <button class.primary={index == 0} on.click={workshop.accept(offer)}>
-        if swaps.is_empty() { "Fit it" } else { "Make {swaps.size.with_noun("swap", "swaps")}" }
+        "Make {swaps.size.with_noun("swap", "swaps")}"
       </button>
     </footer>
   </section>

@@ -50,7 +50,12 @@ view PartCard(part: Part) {
   listing = part.listing()
   is_fitted = workshop.bike.has(part)
 
-  <button class="part plain" aria-pressed={is_fitted} on.click={workshop.choose(part)}>
+  <button
+    class="part plain"
+    aria-pressed={is_fitted}
+    autofocus={workshop.last_chosen == part}
+    on.click={workshop.choose(part)}
+  >
     <span class="picture">
       <Thumbnail slot={part.slot()} build={workshop.bike.with_part(part)}/>
     </span>

@@ -41,7 +41,7 @@ pub view Stage() {
           build={@build}
           layout={@layout}
           moved={ride.moved}
-          on.pick={workshop.open_shelf(value)}
+          on.pick={if workshop.wanted is none { workshop.open_shelf(value) }}
         />
         <ClashPins build={@build} layout={@layout}/>
         if workshop.previewed is some(offer) {
