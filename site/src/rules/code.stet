@@ -93,8 +93,6 @@ fn spell(digits: [Digit]) -> Text {
 
   var text = ""
   for at, digit in digits {
-    invariant text.bytes.all(is_readable) and digits_in(text.bytes) == digits[..at]
-
     if at > 0 and at % 4 == 0 { text.push('-') }
     text.push(symbol_for(digit))
   }

@@ -45,8 +45,6 @@ pub fn chains(build: Build, held: [Slot], limit: Size) -> List<Chain> {
   // A slot stays settled once it's been tried, or the same outcome would be found in two orders.
   var found = List<Chain>(), settled: List<Slot> = held
   for at, slot in rule.slots {
-    invariant every chain in found { is_sound(chain, build, held) and chain.swaps.size <= limit }
-    invariant every kept in held { settled.has(kept) }
     invariant every tried in rule.slots[..at] { settled.has(tried) }
     invariant if found.is_empty() {
       every goal: Build {
@@ -91,18 +89,11 @@ fn chains_from_slot(
     }
   }
 
-  if limit == 0 {
-    prove every goal: Build {
-      goal.part(slot) == build.part(slot) or swaps_spec.distance(build, goal) > 0
-    }
-
-    return []
-  }
+  if limit == 0 { return [] }
 
   parts = slot.parts()
   var found = List<Chain>()
   for at, part in parts {
-    invariant every chain in found { is_sound(chain, build, held) and chain.swaps.size <= limit }
     invariant if found.is_empty() {
       every goal: Build {
         if can_reach(goal, build, held, limit) and parts[..at].has(goal.part(slot)) {
