@@ -1,4 +1,4 @@
-import test_tabs { BrowserTab, browser_only, css, open_tab, role }
+import test_tabs { BrowserTab, css, open_tab, role }
 import ./helpers { choose, fitted, open_at_size, total }
 
 with test_tabs
@@ -105,7 +105,6 @@ test "a double click on a part doesn't also press the offer that appears under i
 
 test "a double click on an offer doesn't also choose the part that appears under it" {
   set_time_limit(120s)
-  browser_only()
   tab = open_at_size(1400, 900)
   choose(tab, "Frame", "Swift Carbon Racer")
   tab.double_click("Make 1 swap")

@@ -44,7 +44,7 @@ pub view Bicycle(
   <g class="bicycle" style.color={build.paint.color} stroke-linecap="round" stroke-linejoin="round">
     for layer in Layer.all if slots.has(layer.slot) {
       // This is only a shortcut for the pointer, since the catalog's tabs do the same.
-      <g data-layer={layer.name} aria-hidden="true" on.click={on.pick(layer.slot)}>
+      <g data-layer={layer.name} role="presentation" on.click={on.pick(layer.slot)}>
         <LayerArt layer={layer} build={build} layout={layout} moved={moved}/>
       </g>
     }
