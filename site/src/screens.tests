@@ -21,3 +21,11 @@ test "a printout has the sheet, the code and the chart, and not the catalog" {
   expect tab.is_visible(css(".sheet .portrait")) and tab.is_visible(css(".sheet code"))
   expect tab.is_visible(css(".ladder")) and not tab.is_visible(css(".catalog"))
 }
+
+test "the bicycle is in the middle of a wide, low window" {
+  set_time_limit(120s)
+  tab = open_at_size(1280, 640)
+  (stage, tires) =
+    (tab.bounding_box(css(".stage")), tab.bounding_box(css(".stage [data-layer=tires]")))
+  expect ((stage.x + stage.width / 2.0) - (tires.x + tires.width / 2.0)).abs() < 2.0
+}

@@ -40,8 +40,12 @@ fn framing(slot: Slot, build: Build, layout: Layout) -> (Point, F64) {
     :levers => (cockpit.lever_clamp(build.handlebar, layout).plus(10.0, 30.0), 230.0)
     :handlebar => (cockpit.bar_clamp(build.handlebar, layout).plus(-45.0, 25.0), 380.0)
     :saddle => (layout.saddle.plus(0.0, 15.0), 330.0)
-    :extras => (Point(0.0, -600.0), 2000.0)
+    :extras => (carrying_axle(build, layout).plus(0.0, -280.0), 950.0)
   }
+}
+
+fn carrying_axle(build: Build, layout: Layout) -> Point {
+  if build.extras.luggage == :basket { layout.front_axle } else { layout.rear_axle }
 }
 
 view PartArt(slot: Slot, build: Build, layout: Layout) {
@@ -66,7 +70,9 @@ view PartArt(slot: Slot, build: Build, layout: Layout) {
     :handlebar => <HandlebarArt handlebar={build.handlebar} layout={layout}/>
     :saddle => <SaddleArt saddle={build.saddle} layout={layout}/>
     :extras => {
-      <g opacity="0.3"><FrameArt frame={build.frame} layout={layout}/></g>
+      <g opacity="0.2">
+        <TireArt tires={build.tires} shape={shape} axle={carrying_axle(build, layout)}/>
+      </g>
       <Fenders extras={build.extras} layout={layout}/>
       <LuggageArt extras={build.extras} layout={layout}/>
     }

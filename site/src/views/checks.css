@@ -7,7 +7,15 @@
   list-style: none;
 }
 
-.check { --tone: var(--success); display: grid; gap: 0.1rem; margin: 0; padding: 0.7rem 0.9rem }
+.check {
+  --tone: var(--success);
+  display: grid;
+  align-content: start;
+  gap: 0.1rem;
+  margin: 0;
+  padding: 0.7rem 0.9rem;
+}
+
 .check.failed { --tone: var(--destructive); border-color: var(--tone) }
 h3 { display: flex; align-items: center; gap: 0.35rem; margin: 0; color: var(--tone); font-size: 0.85rem }
 strong { font-size: 1.15rem }

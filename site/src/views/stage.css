@@ -5,7 +5,7 @@
   background: var(--paper);
 }
 
-.stage svg { overflow: visible }
+.stage svg { width: 100%; height: 100%; overflow: visible }
 .stage :global(.bicycle) { cursor: pointer; transition: color 0.4s }
 .stage :global(.halo) { transition: fill 0.4s }
 
