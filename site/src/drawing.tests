@@ -62,3 +62,21 @@ test "clicking a part of the drawing opens its shelf" {
   tab.pointer_up()
   expect fitted(tab) == ["Perch All-Day"]
 }
+
+// A sprocket's radius is its teeth × 12.7 / 2π, which is 60.6 for 30 teeth and 68.7 for 34.
+test "both drawings put the chain on the gear that's picked" {
+  tab = open_tab("/")
+  tab.click("30 × 34, 9.9 km/h")
+  wait(1s)
+  for chain in [css(".stage .chain"), css(".close-up .chain")] {
+    path = tab.attribute(chain, "d") else ""
+    expect path.contains("A60.6,60.6") and path.contains("A68.7,68.7")
+  }
+}
+
+test "a chain that would sag is shown on the small ring" {
+  tab = open_tab("/")
+  choose(tab, "Cassette", "Scree 11–42")
+  wait(1s)
+  expect (tab.attribute(css(".stage .chain"), "d") else "").contains("A60.6,60.6")
+}
