@@ -78,7 +78,12 @@ pub fn is_compatible(build: Build) -> Bool {
 // A build whose parts all fit.
 pub type Bike = Build where is_compatible(it)
 
-pub fn broken_rules(build: Build) -> List<Rule> { Rule.all.filter(rule => not rule.holds(build)) }
+pub fn broken_rules(build: Build) -> List<Rule> {
+  claim every rule in result { not rule.holds(build) }
+  claim result.is_empty() == is_compatible(build)
+
+  Rule.all.filter(rule => not rule.holds(build))
+}
 
 // The teeth's worth of chain that comes loose between the largest sprockets and the smallest.
 pub fn slack(build: Build) -> Int {
