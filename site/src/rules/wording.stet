@@ -8,6 +8,11 @@ import ./fit { Rule }
 pub fn dollars(amount: Usd) -> Text {
   require amount >= 0.00
 
+  // Nothing is rounded, so the prices that are shown add up just as the real ones do.
+  spec dimes = signed_decimal(amount.units / 10 % 10)
+  spec cents = signed_decimal(amount.units % 10)
+  claim result.bytes == ['$'] + decimal_with_commas(amount.units / 100) + ['.'] + dimes + cents
+
   "${(amount.units / 100).with_commas()}.{(amount.units % 100).zero_pad(2)}"
 }
 
