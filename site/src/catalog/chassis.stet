@@ -1,7 +1,7 @@
 // The parts that a bicycle rolls and stops on. Every length is in millimeters.
 //
 // A shared code names a part by its row. So in all of the catalog's tables, add a new part at the
-// end, and never move or remove one.
+// end, and never move or remove one. rules/issued_codes.tests has a record of every row.
 import ./standards { BrakeMount, Freehub, FrontAxle, Pull, RearAxle, Rim, Spindle, Usd }
 
 // `max_width` and `max_radius` describe the largest tire that turns freely, and `fork_length` is
