@@ -4,15 +4,16 @@ import ../catalog/chassis { Brakes, Fork, Frame, Tires, Wheels }
 import ../catalog/drivetrain { Cassette, Crankset, Derailleur, Levers }
 import ../catalog/finishing { Extras, FrameSize, Handlebar, Paint, Saddle }
 import ./build { Build }
+import ./code_spec { differ_only_at, plain_sum, sums_agree, sums_tell_apart, weighted_sum }
 import ./fit { Bike }
 
 // It leaves out 0, 1, I, L and O, which are easily mistaken for each other.
 const alphabet = "23456789ABCDEFGHJKMNPQRSTUVWXYZ"
-const base = 31
-const row_count = 14
+pub const base = 31
+pub const row_count = 14
 pub const symbol_count = 16
 
-type Digit = Int where 0 <= it < base
+pub type Digit = Int where 0 <= it < base
 
 pub type CodeError = strange_symbol | wrong_length(Int) | mistyped | unknown_part | parts_clash
 
@@ -20,6 +21,8 @@ pub fn encode(build: Build) -> Text { spell(digits_of(build)) }
 
 // Capitals, dashes and spaces don't matter.
 pub fn decode(text: Str) -> Bike {
+  claim if succeeds { sums_agree(digits_in(text.bytes)) }
+
   digits = read_digits(text.bytes)
   if digits.size != symbol_count { fail CodeError.wrong_length(digits.size) }
 
@@ -38,6 +41,19 @@ pub fn within_link(text: Str) -> Str {
 
 pub proof fn restores_the_same_bike(bike: Bike) {
   claim decode(encode(bike)) succeeds and decode(encode(bike)) == bike
+}
+
+// A code that's wrong in just the places `one` and `other`, or in either, opens no bicycle at all.
+pub proof fn refuses_two_wrong_symbols(bike: Bike, typed: Str, one: Int, other: Int) {
+  spec meant = digits_in(encode(bike).bytes)
+  spec given = digits_in(typed.bytes)
+
+  require given != meant and differ_only_at(given, meant, one, other)
+
+  claim not (decode(typed) succeeds)
+
+  restores_the_same_bike(bike)
+  if decode(typed) succeeds { sums_tell_apart(given, meant, one, other) }
 }
 
 fn digits_of(build: Build) -> List<Digit> {
@@ -79,8 +95,15 @@ fn build_at(rows: [Digit]) -> Build? {
 
 // Since the base is prime, these two sums notice any one or two wrong symbols.
 fn check_digits(rows: [Digit]) -> (Digit, Digit) {
+  proved require rows.size == row_count
+  claim result.0 == plain_sum(rows, row_count) % base
+    and result.1 == weighted_sum(rows, row_count) % base
+
   var plain: Digit = 0, weighted: Digit = 0
-  for row in rows {
+  for at, row in rows {
+    invariant plain == plain_sum(rows, at) % base
+    invariant (weighted + (row_count - at) * plain) % base == weighted_sum(rows, at) % base
+
     plain = (plain + row) % base
     weighted = (weighted + plain) % base
   }
