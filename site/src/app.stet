@@ -3,15 +3,33 @@ import site
 import widgets/shortcuts
 import widgets/toasts
 import widgets/tooltips
+import ./rules/session { Session }
 import ./rules/sheet
 import ./rules/wording
 import ./views/build_sheet { BuildSheet }
 import ./views/checks { Checks }
+import ./views/clash
 import ./views/gear_chart { GearChart }
+import ./views/sharing
 import ./views/shelf { Catalog }
+import ./views/showroom
 import ./views/stage { Finish, Stage }
 import ./views/toolbar { Toolbar }
 import ./workshop
+
+// Every other step of a Session is proved to keep each lock and its part. So these are all the ways
+// in which the page can lift a lock, and a handler that's added later gets none of them.
+claim never uses Session.new except [workshop.resume]
+claim never uses Session.unlock except [shelf.LockButton, clash.LocksInTheWay]
+
+claim never uses Session.start_from except [
+  showroom.Showroom,
+  sharing.OpenDialog,
+  workshop.open_link,
+]
+
+claim never uses Session.step_back except [run, toolbar.UndoButtons]
+claim never uses Session.step_forward except [run, toolbar.UndoButtons]
 
 const config = site.Config { base: "./" }
 

@@ -1,15 +1,13 @@
 // The page's state: what's on the bench, and what the customer is looking at.
-import extra/undo
 import ./catalog/finishing { FrameSize, Paint }
 import ./catalog/parts { Part, Slot }
 import ./memory
-import ./rules/bench { Bench }
 import ./rules/build { Build }
 import ./rules/fit { Bike }
 import ./rules/offers { Offer }
+import ./rules/session { Session }
 
-pub var bench = memory.last_bench()
-pub var history = undo.History<Bench>.new()
+pub var session = resume()
 pub var open_slot = Slot.frame
 
 // The focus goes back to this part when a clash closes.
@@ -21,6 +19,7 @@ pub var wanted: Part? = none
 // Which of its offers is drawn. If none is, the clash itself is drawn.
 pub var preview_index: Int? = none
 
+pub live bench = @session.bench
 pub live bike = @bench.bike
 
 // These follow the bench, so an offer can't outlive a lock that's put on after it was shown.
@@ -33,11 +32,11 @@ pub live forced: Build = if @wanted is some(part) { @bike.with_part(part) } else
 // What the side view shows.
 pub live shown: Build = @previewed?.chain.outcome else @forced
 
+fn resume() -> Session { Session(memory.last_bench()) }
+
 // A link's bicycle isn't saved over the customer's own until they change it.
 task open_link {
-  if memory.linked_bike() is some(linked) and linked != @bike {
-    @history.change(edit @bench, it => it = Bench(linked))
-  }
+  if memory.linked_bike() is some(linked) and linked != @bike { @session.start_from(linked) }
 }
 
 pub fn open_shelf(slot: Slot) {
@@ -63,44 +62,42 @@ pub fn close_clash() {
   @preview_index = none
 }
 
-pub fn set_locked(slots: [Slot], is_locked: Bool) {
+pub fn lock(slot: Slot) {
   @preview_index = none
-  var next = copy @bench
-  for slot in slots { next.set_locked(slot, is_locked) }
-  step_to(next)
+  step((edit it) => it.lock(slot))
+}
+
+pub fn unlock(slots: [Slot]) {
+  @preview_index = none
+  step((edit it) => it.unlock(slots))
 }
 
 pub fn set_paint(paint: Paint) { _ = change_to(Build { ..@bike, paint }) }
 
 pub fn set_size(size: FrameSize) { _ = change_to(Build { ..@bike, size }) }
 
-// This isn't a swap but another bicycle, so the locks go with the old one.
 pub fn start_from(other: Bike) {
   close_clash()
-  step_to(Bench(other))
+  step((edit it) => it.start_from(other))
 }
 
 pub fn step_back() {
   close_clash()
-  if @history.undo(edit @bench) { memory.keep(@bench) }
+  step((edit it) => it.step_back())
 }
 
 pub fn step_forward() {
   close_clash()
-  if @history.redo(edit @bench) { memory.keep(@bench) }
+  step((edit it) => it.step_forward())
 }
 
 // Returns false if a clash or a lock forbids it.
-fn change_to(changed: Build) -> Bool {
-  var next = copy @bench
-  is_allowed = next.change_to(changed)
-  step_to(next)
-  is_allowed
-}
+fn change_to(changed: Build) -> Bool { step((edit it) => it.change_to(changed)) }
 
-// A lock is a step too, so Undo lifts it before it can change the locked part.
-fn step_to(next: Bench) {
-  if next == @bench { return }
-  @history.record(replace(edit @bench, next))
-  memory.keep(next)
+// Takes a step, and saves the bench if that changed it.
+fn step<R: Owned>(make_change: fn(edit Session) -> R) -> R {
+  before = copy @session.bench
+  answer = make_change(edit @session)
+  if @session.bench != before { memory.keep(@session.bench) }
+  answer
 }

@@ -33,7 +33,7 @@ pub fn Bench.allows(self, build: Build) -> Bool {
   is_compatible(build) and build.agrees_with(@bike, @locked)
 }
 
-// This is the only way to change the bicycle. It returns false if a clash or a lock forbids it.
+// Returns false if a clash or a lock forbids it.
 pub fn Bench.change_to(edit self, build: Build) -> Bool {
   claim result == old @allows(build)
   claim @bike == (if result { build } else { old @bike }) and @locked == old @locked

@@ -49,7 +49,7 @@ view LocksInTheWay(part: Part) {
 }
 
 fn unlock_for(part: Part, slots: [Slot]) {
-  workshop.set_locked(slots, false)
+  workshop.unlock(slots)
   workshop.choose(part)
 }
 
@@ -114,7 +114,7 @@ view SwapRow(number: Int, swap: Swap, before: Build) {
       class="small ghost icon"
       aria-label="Keep my {slot.name}"
       data-tip="Lock my {slot.name}, and find another way"
-      on.click={workshop.set_locked([slot], true)}
+      on.click={workshop.lock(slot)}
     >
       <Icon name={icons.lock_open}/>
     </button>

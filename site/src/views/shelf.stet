@@ -85,7 +85,7 @@ view LockButton(slot: Slot) {
     aria-label="Lock the {slot.name}"
     aria-pressed={is_locked}
     data-tip="No swap will replace a locked part"
-    on.click={workshop.set_locked([slot], not is_locked)}
+    on.click={if is_locked { workshop.unlock([slot]) } else { workshop.lock(slot) }}
   >
     if is_locked { <Icon name={icons.lock}/>"Locked" } else { <Icon name={icons.lock_open}/>"Lock" }
   </button>

@@ -9,24 +9,7 @@ pub view Toolbar() {
   var popup: Popup? = none
 
   <div class="toolbar">
-    <button
-      class="ghost icon"
-      aria-label="Undo"
-      data-tip="Undo"
-      disabled={not workshop.history.can_undo()}
-      on.click={workshop.step_back()}
-    >
-      <Icon name={icons.undo_2}/>
-    </button>
-    <button
-      class="ghost icon"
-      aria-label="Redo"
-      data-tip="Redo"
-      disabled={not workshop.history.can_redo()}
-      on.click={workshop.step_forward()}
-    >
-      <Icon name={icons.redo_2}/>
-    </button>
+    <UndoButtons/>
     <button class="ghost" on.click={@popup = :showroom}>
       <Icon name={icons.store}/>"Showroom"
     </button>
@@ -41,4 +24,25 @@ pub view Toolbar() {
     some(:share) => <ShareDialog bike={workshop.bike} on.close={@popup = none}/>
     none => {}
   }
+}
+
+view UndoButtons() {
+  <button
+    class="ghost icon"
+    aria-label="Undo"
+    data-tip="Undo"
+    disabled={not workshop.session.history.can_undo()}
+    on.click={workshop.step_back()}
+  >
+    <Icon name={icons.undo_2}/>
+  </button>
+  <button
+    class="ghost icon"
+    aria-label="Redo"
+    data-tip="Redo"
+    disabled={not workshop.session.history.can_redo()}
+    on.click={workshop.step_forward()}
+  >
+    <Icon name={icons.redo_2}/>
+  </button>
 }
