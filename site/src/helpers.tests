@@ -5,6 +5,18 @@ pub fn choose(tab: BrowserTab, shelf: Str, title: Str) {
   tab.click(css(".part strong", text: title))
 }
 
+pub fn lock(tab: BrowserTab, shelves: [Text]) {
+  for shelf in shelves {
+    tab.click(role(:tab, shelf))
+    tab.click("Lock the {shelf.lower_ascii()}")
+  }
+}
+
+// The shelves whose tabs show a lock, in the tabs' order.
+pub fn locked(tab: BrowserTab) -> List<Text> {
+  tab.texts(role(:tab)).filter_map(title => Text(try title.strip_suffix(" (locked)")))
+}
+
 pub fn total(tab: BrowserTab) -> Text { tab.texts(css(".bar .total")).join("") }
 
 pub fn fitted(tab: BrowserTab) -> List<Text> { tab.texts(css(".part[aria-pressed=true] strong")) }

@@ -14,13 +14,32 @@ import ./rules/wording
 data Saved { code: Text = "", locked: List<Text> = [] }
 Saved is Json
 
+fn saved_form(current: Bench) -> Saved {
+  // It reads back as the same bicycle, with every one of its locks.
+  claim bench_in(result) == current
+
+  Saved { code: code.encode(current.bike), locked: names_of(current.locked) }
+}
+
+fn names_of(slots: [Slot]) -> List<Text> {
+  claim slots_named(result) == slots
+
+  var names = List<Text>()
+  for slot in slots { names.push(slot.name) }
+  names
+}
+
+fn slots_named(names: [Text]) -> List<Slot> { names.filter_map(name => Slot.from_name(name)) }
+
+fn bench_in(form: Saved) -> Bench? {
+  bike = code.decode(form.code) catch _ { return none }
+  Bench(bike, locked: slots_named(form.locked))
+}
+
 live saved = storage.slot("bench", Saved {})
 
 // The bench as it was last left, or the shop's own on a first visit.
-pub fn last_bench() -> Bench {
-  bike = code.decode(@saved.value.code) catch _ { return Bench(Starter.gravel.bike) }
-  Bench(bike, locked: @saved.value.locked.filter_map(name => Slot.from_name(name)))
-}
+pub fn last_bench() -> Bench { bench_in(@saved.value) else Bench(Starter.gravel.bike) }
 
 // The bicycle that the address names, if any. If its code is damaged, the customer is told.
 pub fn linked_bike() -> Bike? {
@@ -35,7 +54,7 @@ pub fn linked_bike() -> Bike? {
 }
 
 pub fn keep(current: Bench) {
-  written = code.encode(current.bike)
-  @saved.set(Saved { code: written, locked: current.locked.map(slot => Text(slot.name)) })
-  router.replace("?bike={written}")
+  form = saved_form(current)
+  @saved.set(form)
+  router.replace("?bike={form.code}")
 }

@@ -1,5 +1,6 @@
 import test_tabs { css, open_tab, role }
-import ./helpers { choose, total }
+import ./catalog/parts { Slot }
+import ./helpers { choose, lock, locked, total }
 
 with test_tabs
 
@@ -11,6 +12,28 @@ test "the bicycle and its locks outlast a reload, and a later visit" {
   tab.click("Lock the tires")
   if each(true, false) { tab.reload() } else { tab.visit("/") }
   expect total(tab) == "$2,924.70" and tab.is_visible(role(:tab, "Tires (locked)"))
+}
+
+test "all twelve locks outlast a reload, and one that's lifted stays lifted" {
+  tab = open_tab("/")
+  shelves = Slot.all.map(slot => Text(slot.title))
+  lock(tab, shelves)
+  tab.reload()
+  expect locked(tab) == shelves
+  tab.click("Lock the frame")
+  expect locked(open_tab("/")) == shelves[1..]
+}
+
+// Browsers already hold text like this, so a slot that's renamed would lose its lock.
+test "a save from an earlier visit is still read" {
+  tab = open_tab("/")
+  earlier = """
+    \{"code": "5646-4533-2345-34Y4", "locked": ["frame", "fork", "wheels", "tires", "brakes",
+    "crankset", "cassette", "derailleur", "levers", "handlebar", "saddle", "extras"]}
+    """
+  tab.store(:local, "bench", earlier)
+  tab.reload()
+  expect total(tab) == "$2,379.70" and locked(tab).size == 12
 }
 
 test "the address follows the bicycle, through Undo and Redo too" {
