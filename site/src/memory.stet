@@ -38,8 +38,16 @@ fn bench_in(form: Saved) -> Bench? {
 
 live saved = storage.slot("bench", Saved {})
 
+// The address has no locks, and another tab may save over `saved`. So a reload takes them from
+// here.
+live saved_in_tab = storage.slot("tab-bench", Saved {}, area: :session)
+
 // The bench as it was last left, or the shop's own on a first visit.
-pub fn last_bench() -> Bench { bench_in(@saved.value) else Bench(Starter.gravel.bike) }
+pub fn last_bench() -> Bench {
+  is_this_tabs_own = router.query("bike") == @saved_in_tab.value.code
+  own = if is_this_tabs_own { bench_in(@saved_in_tab.value) } else { none }
+  own else bench_in(@saved.value) else Bench(Starter.gravel.bike)
+}
 
 // The bicycle that the address names, if any. If its code is damaged, the customer is told.
 pub fn linked_bike() -> Bike? {
@@ -56,5 +64,8 @@ pub fn linked_bike() -> Bike? {
 pub fn keep(current: Bench) {
   form = saved_form(current)
   @saved.set(form)
+  keep_in_tab(current)
   router.replace("?bike={form.code}")
 }
+
+pub fn keep_in_tab(current: Bench) { @saved_in_tab.set(saved_form(current)) }

@@ -67,6 +67,38 @@ test "two tabs that are worked on in turn each keep their own bicycle" {
   expect (total(one), total(other)) == ("$2,924.70", "$2,424.20")
 }
 
+test "a tab's locks outlast a reload, whatever another tab has saved since" {
+  (one, other) = (open_tab("/"), open_tab(each("/", tourer_link)))
+  lock(one, ["Frame", "Tires"])
+  lock(other, ["Saddle"])
+  one.reload()
+  other.reload()
+  expect locked(one) == ["Frame", "Tires"] and locked(other) == ["Saddle"]
+  expect total(one) == "$2,911.10"
+
+  // With no bicycle in its address, it's a new visit, which gets the last one that was changed.
+  one.visit("/")
+  expect locked(one) == ["Saddle"] and total(one) == total(other)
+}
+
+test "a bookmark of one's own bicycle has its locks, and a reload keeps them there too" {
+  first = open_tab("/")
+  lock(first, ["Frame", "Tires"])
+  bookmarked = open_tab(first.address())
+  first.click("Plum")
+  bookmarked.reload()
+  expect locked(bookmarked) == ["Frame", "Tires"]
+}
+
+test "a link to another bicycle lifts the locks, and Undo brings them back" {
+  tab = open_tab("/")
+  lock(tab, ["Frame", "Tires"])
+  tab.visit(tourer_link)
+  expect total(tab) == "$2,379.70" and locked(tab) == []
+  tab.click("Undo")
+  expect total(tab) == "$2,911.10" and locked(tab) == ["Frame", "Tires"]
+}
+
 test "a link that's been cut short says so" {
   tab = open_tab("/?bike=5646-4533-23")
   expect tab.has_text(css(".toast"), "The link's bicycle couldn't be opened.")

@@ -36,7 +36,9 @@ fn resume() -> Session { Session(memory.last_bench()) }
 
 // A link's bicycle isn't saved over the customer's own until they change it.
 task open_link {
-  if memory.linked_bike() is some(linked) and linked != @bike { @session.start_from(linked) }
+  if memory.linked_bike() is some(linked) {
+    if linked == @bike { memory.keep_in_tab(@bench) } else { @session.start_from(linked) }
+  }
 }
 
 pub fn open_shelf(slot: Slot) {
