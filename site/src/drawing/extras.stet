@@ -1,11 +1,15 @@
 import ../catalog/finishing { Extras }
 import ../geometry/layout { Layout }
 import ../geometry/point { Point, arc }
+import ../rules/fit
 import ./pen { At, Disc, Fill, Line, Stroke, Tube }
+
+const fender_thickness = 9.0
 
 pub view Fenders(extras: Extras, layout: Layout) {
   if extras.has_fenders {
-    radius = layout.shape.tire_radius + 12.0
+    // A fender stays within the room that the rules keep for it.
+    radius = layout.shape.tire_radius + F64(fit.fender_room) - fender_thickness / 2.0
     <Fender axle={layout.rear_axle} radius={radius} from={172.0} to={366.0}/>
     <Fender axle={layout.front_axle} radius={radius} from={160.0} to={298.0}/>
   }
@@ -13,7 +17,7 @@ pub view Fenders(extras: Extras, layout: Layout) {
 
 view Fender(axle: Point, radius: F64, from: F64, to: F64) {
   <Line from={axle} to={axle.moved(from + 14.0, radius)} width={5.0} of={:steel}/>
-  <Tube path={arc(axle, radius, from, to)} width={15.0}/>
+  <Tube path={arc(axle, radius, from, to)} width={fender_thickness}/>
 }
 
 pub view LuggageArt(extras: Extras, layout: Layout) {

@@ -1,7 +1,7 @@
 import ../catalog/chassis { Fork, Frame }
 import ../geometry/layout { Layout }
 import ../geometry/point { Point }
-import ./pen { Disc, Fill, Line, Tube }
+import ./pen { Disc, Fill, Line, Material, Tube }
 
 pub view FrameArt(frame: Frame, layout: Layout) {
   Layout { rear_axle, bracket, seat_top, head_top, .. } = layout
@@ -12,9 +12,9 @@ pub view FrameArt(frame: Frame, layout: Layout) {
 
   <Tube path="M{bracket} L{seat_top.toward(bracket, 0.02)}" width={girth * 0.95}/>
   if frame == :dove {
-    // Both tubes swoop, to leave room to step through.
-    <Tube path="M{below_top} Q{bracket.plus(250.0, -150.0)} {layout.top_joint()}" width={girth}/>
-    <Tube path="M{down_joint} Q{bracket.plus(270.0, -70.0)} {bracket}" width={girth * 1.2}/>
+    // Both tubes swoop, to leave room to step through, but not so far as to meet the front fender.
+    <Tube path="M{below_top} Q{bracket.plus(180.0, -170.0)} {layout.top_joint()}" width={girth}/>
+    <Tube path="M{down_joint} Q{bracket.plus(195.0, -75.0)} {bracket}" width={girth * 1.2}/>
   } else {
     <Tube path="M{below_top} L{layout.top_joint()}" width={girth}/>
     <Tube path="M{down_joint} L{bracket}" width={girth * 1.9 - 20.0}/>
@@ -42,7 +42,7 @@ view SprungLegs(layout: Layout, travel: F64) {
   foot = layout.on_fork(layout.shape.fork, 20.0)
 
   <Tube path="M{top} L{seal}" width={width} of={:gold}/>
-  <Line from={layout.on_fork(20.0)} to={top} width={width + 16.0} of={:carbon}/>
+  <Crown from={layout.on_fork(20.0)} to={top} width={width + 16.0} of={:carbon}/>
   <Line from={foot} to={layout.front_axle} width={34.0} of={:carbon}/>
   <Tube path="M{seal} L{foot}" width={width + 12.0} of={:carbon}/>
   <Line from={seal.toward(foot, 0.25)} to={seal.toward(foot, 0.6)} width={12.0} of={:paint}/>
@@ -54,7 +54,7 @@ view SteelBlades(layout: Layout) {
   bend = "Q{layout.on_fork(length * 0.85)} {layout.front_axle}"
 
   <Tube path="M{layout.on_fork(14.0)} L{layout.on_fork(length * 0.5)} {bend}" width={23.0}/>
-  <Line from={layout.on_fork(12.0)} to={layout.on_fork(26.0)} width={34.0} of={:silver}/>
+  <Crown from={layout.on_fork(9.0, -7.0)} to={layout.on_fork(9.0, 7.0)} width={26.0} of={:silver}/>
   <Dropout at={layout.front_axle}/>
 }
 
@@ -68,6 +68,11 @@ view CarbonBlades(layout: Layout) {
   />
   <Tube path="M{layout.on_fork(24.0)} L{front_axle}" width={22.0}/>
   <Dropout at={layout.front_axle}/>
+}
+
+// It joins the legs above the tire, so unlike them it has to be drawn clear of it.
+view Crown(from: Point, to: Point, width: F64, of: Material) {
+  <g data-piece="crown"><Line from={from} to={to} width={width} of={of}/></g>
 }
 
 view Dropout(at: Point) {
