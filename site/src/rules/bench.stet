@@ -19,7 +19,9 @@ pub fn Bench.is_locked(self, slot: Slot) -> Bool { @locked.has(slot) }
 
 pub fn Bench.set_locked(edit self, slot: Slot, is_locked: Bool) {
   claim @bike == old @bike and @is_locked(slot) == is_locked
-  claim every other: Slot { other == slot or @is_locked(other) == old @is_locked(other) }
+  claim every other: Slot {
+    other == slot or @locked.has(other) == (old @locked).has(other)
+  }
 
   @locked.retain(other => other != slot)
   if is_locked { @locked.push(slot) }
@@ -50,6 +52,8 @@ pub fn Bench.offers(self, part: Part) -> List<Offer> {
     is_compatible(offer.chain.outcome) and offer.chain.outcome.has(part)
   }
 
+  // Taking an offer is never refused.
+  claim every offer in result { @allows(offer.chain.outcome) }
   claim every offer in result { offer.chain.outcome.agrees_with(@bike, @locked) }
   claim every offer in result { lists_its_changes(offer.chain, @bike.with_part(part)) }
 
@@ -66,8 +70,30 @@ pub fn Bench.offers(self, part: Part) -> List<Offer> {
 
 // How many swaps `part` would need, or none if the locks rule it out.
 pub fn Bench.fewest_swaps(self, part: Part) -> Size? {
+  claim (result is not none) == can_admit(@bike, @locked, part)
+  claim every goal: Build {
+    if @allows(goal) and goal.has(part) {
+      result is some(count) and count <= distance(@bike.with_part(part), goal)
+    }
+  }
+
+  claim if result is some(count) {
+    any goal: Build {
+      @allows(goal) and goal.has(part) and count == distance(@bike.with_part(part), goal)
+    }
+  }
+
   shortest = shortest_chains(@bike.with_part(part), try @held_for(part))
   shortest.first()?.swaps.size
+}
+
+// Whether any compatible bicycle has `part`, and has what `bike` does in the locked slots.
+spec fn can_admit(bike: Build, locked: [Slot], part: Part) -> Bool {
+  any goal: Build {
+    is_compatible(goal)
+      and goal.has(part)
+      and every slot in locked { goal.part(slot) == bike.part(slot) }
+  }
 }
 
 // The slots that swaps for `part` can't touch, or none if it would itself replace a locked part.
@@ -78,16 +104,39 @@ fn Bench.held_for(self, part: Part) -> List<Slot>? {
 
 // Locks that would let `part` in if they were all lifted. Each one of them is needed for that.
 pub fn Bench.locks_against(self, part: Part) -> List<Slot> {
+  claim every slot in result { @locked.has(slot) }
+  claim if can_admit(@bike, [], part) {
+    can_admit(@bike, @locked.filter(slot => not result.has(slot)), part)
+  }
+
   var trial = Bench(@bike), in_the_way = List<Slot>()
 
   // The locks are put back one by one, from the frame down, so that the lesser parts give way.
-  for slot in Slot.all.filter(it => @is_locked(it)) {
+  in_order = Slot.all.filter(it => @is_locked(it))
+  for at, slot in in_order {
+    invariant trial.bike == @bike
+    invariant if can_admit(@bike, [], part) { can_admit(@bike, trial.locked, part) }
+    invariant every tried in in_order[..at] { trial.locked.has(tried) or in_the_way.has(tried) }
+
+    spec before = trial.locked
     trial.set_locked(slot, true)
     if trial.fewest_swaps(part) is none {
       trial.set_locked(slot, false)
       in_the_way.push(slot)
+      proof fewer_locks_admit(@bike, before, trial.locked, part)
     }
   }
 
+  proof fewer_locks_admit(
+    @bike,
+    trial.locked,
+    @locked.filter(slot => not in_the_way.has(slot)),
+    part,
+  )
   in_the_way
+}
+
+proof fn fewer_locks_admit(bike: Build, more: [Slot], fewer: [Slot], part: Part) {
+  require every slot in fewer { more.has(slot) }
+  claim if can_admit(bike, more, part) { can_admit(bike, fewer, part) }
 }

@@ -132,3 +132,21 @@ pub proof fn chain_never_sags(bike: Bike, ring: Int, cog: Int, other_ring: Int, 
   require bike.cassette.cogs.has(cog) and bike.cassette.cogs.has(other_cog)
   claim (ring + cog) - (other_ring + other_cog) <= bike.derailleur.capacity
 }
+
+pub proof fn brakes_can_stop_it(bike: Bike) {
+  claim bike.brakes.mount == bike.frame.mount and bike.brakes.mount == bike.fork.mount
+  claim (bike.brakes.rotor is not none) == bike.wheels.is_disc
+  claim bike.levers.pull == bike.brakes.pull
+}
+
+pub proof fn tires_stay_on(bike: Bike) {
+  claim bike.tires.rim == bike.wheels.rim
+  claim bike.wheels.min_tire <= bike.tires.width <= bike.wheels.max_tire
+}
+
+pub proof fn every_gear_can_be_reached(bike: Bike) {
+  claim every cog in bike.cassette.cogs { cog <= bike.derailleur.max_cog }
+  claim bike.derailleur.speeds == bike.cassette.cogs.size
+  claim bike.levers.speeds == bike.cassette.cogs.size
+  claim bike.levers.max_rings >= bike.crankset.rings.size
+}

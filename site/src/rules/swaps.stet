@@ -123,6 +123,14 @@ fn chains_from_swap(swap: Swap, build: Build, held: [Slot], limit: Size) -> List
   next = build.with_part(swap.part)
   now_held: List<Slot> = held + [swap.part.slot()]
   prove every goal: Build {
+    if goal.has(swap.part) {
+      swaps_spec.distance(next, goal) == swaps_spec.distance(build, goal) - 1
+    }
+  } by {
+    swaps_spec.gets_closer(build, goal, swap.part)
+  }
+
+  prove every goal: Build {
     if can_reach(goal, build, held, limit) and goal.has(swap.part) {
       can_reach(goal, next, now_held, limit - 1)
     }

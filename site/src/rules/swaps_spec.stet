@@ -9,6 +9,7 @@ pub spec fn is_sound(chain: Chain, start: Build, held: [Slot]) -> Bool {
   is_compatible(chain.outcome)
     and chain.outcome.agrees_with(start, held)
     and lists_its_changes(chain, start)
+    and chain.swaps.size == distance(start, chain.outcome)
 }
 
 pub spec fn lists_its_changes(chain: Chain, start: Build) -> Bool {
@@ -44,7 +45,7 @@ pub proof fn stays_broken(rule: Rule, build: Build, goal: Build) {
 
 pub proof fn gets_closer(build: Build, goal: Build, part: Part) {
   claim if goal.has(part) and not build.has(part) {
-    distance(build.with_part(part), goal) < distance(build, goal)
+    distance(build.with_part(part), goal) == distance(build, goal) - 1
   }
 
   next = build.with_part(part)
