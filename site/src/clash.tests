@@ -1,5 +1,5 @@
 import test_tabs { BrowserTab, css, open_tab, role }
-import ./helpers { choose, fitted, open_at_size, total }
+import ./helpers { choose, fitted, open_at_size, sheet_titles, start_from, total }
 
 with test_tabs
 
@@ -36,6 +36,27 @@ test "the offer that's pressed is the one that's made, whichever is previewed" {
   tab.click(css(".offer[aria-label='Closest match'] header button"))
   tab.click(css(".offer[aria-label='Costs less'] footer button"))
   expect total(tab) == "$2,829.65"
+}
+
+test "taking an offer changes just the parts that it lists, to the total that it quotes" {
+  set_time_limit(120s)
+  (shelf, title, heading) = each(
+    ("Extras", "Drizzle Fenders", "Keeps your tires"),
+    ("Cassette", "Meridian 11–34", "Costs less"),
+    ("Tires", "Husky 26 × 4.8", "Closest match"),
+  )
+
+  tab = open_tab("/")
+  start_from(tab, "Sunday classic")
+  before = sheet_titles(tab)
+  choose(tab, shelf, title)
+  offer = ".offer[aria-label='{heading}']"
+  listed = tab.texts(css("{offer} .swap strong")) + [Text(title)]
+  quoted = tab.texts(css("{offer} .sum small"))
+
+  tab.click(css("{offer} footer button"))
+  expect sheet_titles(tab).filter(it => not before.has(it)).sorted() == listed.sorted()
+  expect quoted == ["{total(tab)} in all"]
 }
 
 test "a clash can be left by its button, by Escape or by another tab" {

@@ -36,3 +36,23 @@ test "a tire that rubs is said to be too wide or too tall, with its fenders" {
     "The tires stand 77 mm too tall for the fork.",
   ]
 }
+
+test "a clash of brakes, levers or mounts says which part has what" {
+  expect clashes(:tourer, :brakes(:caliper)) == [
+    "These are caliper brakes, and the frame takes disc brakes.",
+    "These are caliper brakes, and the fork takes disc brakes.",
+    "The brakes grip the rim, and the wheels are made for discs.",
+  ]
+  expect clashes(:tourer, :wheels(:polished)) == ["The wheels have nowhere to bolt a brake disc."]
+  expect clashes(:tourer, :levers(:flat_eleven_hydro)) == [
+    "The brakes are cable-pull, and the levers are hydraulic.",
+    "The levers are 11-speed, and the derailleur is 9-speed.",
+    "The crankset has 3 rings, and the levers work only 2.",
+    "The levers fit a flat bar, and this is a drop bar.",
+  ]
+  expect clashes(:racer, :extras(:market))[2..] == [
+    "The frame has no eyelets for fenders or a rack.",
+    "The fork has no eyelets for a fender.",
+    "A drop bar leaves no room for the basket.",
+  ]
+}
