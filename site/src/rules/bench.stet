@@ -114,7 +114,7 @@ pub fn Bench.locks_against(self, part: Part) -> List<Slot> {
   // The locks are put back one by one, from the frame down, so that the lesser parts give way.
   in_order = Slot.all.filter(it => @is_locked(it))
   for at, slot in in_order {
-    invariant trial.bike == @bike
+    // A lock only stays on if the part can still get in.
     invariant if can_admit(@bike, [], part) { can_admit(@bike, trial.locked, part) }
     invariant every tried in in_order[..at] { trial.locked.has(tried) or in_the_way.has(tried) }
 

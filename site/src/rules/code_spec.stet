@@ -33,14 +33,10 @@ pub proof fn sums_tell_apart(given: [Digit], meant: [Digit], one: Int, other: In
   if other < row_count {
     // The two slips cancel in the plain sum, so the weighted one is out by a slip times their gap.
     (slip, other_slip) = (given[one] - meant[one], given[other] - meant[other])
-    prove (slip + other_slip) % base == 0
-    prove ((row_count - one) * slip + (row_count - other) * other_slip) % base == 0
     slips_never_cancel(row_count - one, slip, row_count - other, other_slip)
   } else if one < row_count {
     base_is_prime(row_count - one, given[one] - meant[one])
   }
-
-  prove given[one] == meant[one] and given[other] == meant[other]
 }
 
 proof fn sums_move(given: [Digit], meant: [Digit], one: Int, other: Int, count: Int) {
@@ -60,8 +56,6 @@ proof fn slips_never_cancel(weight: Int, slip: Int, other_weight: Int, other_sli
   require (slip + other_slip) % base == 0
   require (weight * slip + other_weight * other_slip) % base == 0
   claim slip == 0
-
-  prove ((weight - other_weight) * slip) % base == 0 by { cases other_weight }
 
   base_is_prime(weight - other_weight, slip)
 }

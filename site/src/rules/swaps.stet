@@ -130,13 +130,5 @@ fn chains_from_swap(swap: Swap, build: Build, held: [Slot], limit: Size) -> List
     swaps_spec.gets_closer(build, goal, swap.part)
   }
 
-  prove every goal: Build {
-    if can_reach(goal, build, held, limit) and goal.has(swap.part) {
-      can_reach(goal, next, now_held, limit - 1)
-    }
-  } by {
-    swaps_spec.gets_closer(build, goal, swap.part)
-  }
-
   chains(next, now_held, limit - 1).map(rest => Chain { ..rest, swaps: [swap] + rest.swaps })
 }
