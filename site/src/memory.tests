@@ -58,6 +58,28 @@ test "looking at a friend's link doesn't lose one's own bicycle" {
   expect total(linked) == "$2,924.70"
 }
 
+test "comparing a link with one's own bicycle, by Undo and Redo, doesn't save over it" {
+  own = open_tab("/")
+  choose(own, "Tires", "Terrier 50")
+  linked = open_tab(tourer_link)
+  choose(own, "Saddle", "Perch Blade")
+  own.close()
+
+  linked.click("Undo")
+  if each(false, true) { linked.click("Redo") }
+  expect total(open_tab("/")) == "$3,043.75"
+}
+
+test "a link's bicycle is saved once it's changed, and undoing it all saves one's own again" {
+  choose(open_tab("/"), "Tires", "Terrier 50")
+  linked = open_tab(tourer_link)
+  linked.click("Plum")
+  expect total(open_tab("/")) == "$2,379.70"
+  linked.click("Undo")
+  linked.click("Undo")
+  expect total(open_tab("/")) == "$2,924.70"
+}
+
 test "two tabs that are worked on in turn each keep their own bicycle" {
   (one, other) = (open_tab("/"), open_tab(tourer_link))
   choose(one, "Tires", "Terrier 50")
