@@ -19,6 +19,7 @@ fn take_look(look: Look, tab: BrowserTab, own_code: Str) {
     :retyped_link => tab.visit("/?bike={own_code.lower_ascii().replace("-", "")}")
     :damaged_link => tab.visit("/?bike={own_code[..9]}")
     :preview => {
+      tab.press("escape")
       choose(tab, "Frame", "Wren Mini Velo")
       tab.click(css(".offer[aria-label='Closest match'] header button"))
     }

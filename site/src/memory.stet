@@ -62,10 +62,11 @@ pub fn linked_bike() -> Bike? {
 }
 
 pub fn keep(current: Bench) {
-  form = saved_form(current)
-  @saved.set(form)
+  @saved.set(saved_form(current))
   keep_in_tab(current)
-  router.replace("?bike={form.code}")
+  put_in_address(current.bike)
 }
 
 pub fn keep_in_tab(current: Bench) { @saved_in_tab.set(saved_form(current)) }
+
+pub fn put_in_address(bike: Bike) { router.replace("?bike={code.encode(bike)}") }

@@ -8,6 +8,10 @@ import ./rules/offers { Offer }
 import ./rules/session { Session }
 
 pub var session = resume()
+
+// Until the customer changes something, all that Undo and Redo can retrace is following a link.
+var has_edited = false
+
 pub var open_slot = Slot.frame
 
 // The focus goes back to this part when a clash closes.
@@ -85,12 +89,12 @@ pub fn start_from(other: Bike) {
 
 pub fn step_back() {
   close_clash()
-  step((edit it) => it.step_back())
+  retrace((edit it) => it.step_back())
 }
 
 pub fn step_forward() {
   close_clash()
-  step((edit it) => it.step_forward())
+  retrace((edit it) => it.step_forward())
 }
 
 // Returns false if a clash or a lock forbids it.
@@ -100,6 +104,26 @@ fn change_to(changed: Build) -> Bool { step((edit it) => it.change_to(changed)) 
 fn step<R: Owned>(make_change: fn(edit Session) -> R) -> R {
   before = copy @session.bench
   answer = make_change(edit @session)
-  if @session.bench != before { memory.keep(@session.bench) }
+  if @session.bench != before {
+    @has_edited = true
+    memory.keep(@session.bench)
+  }
+
   answer
+}
+
+// Going back and forth between a link's bicycle and one's own is only looking, so it leaves what's
+// saved for the next visit alone.
+fn retrace(move: fn(edit Session)) {
+  before = copy @session.bench
+  move(edit @session)
+  if @session.bench == before { return }
+
+  if @has_edited {
+    memory.keep(@session.bench)
+  } else {
+    is_back_at_own = not @session.history.can_undo()
+    if is_back_at_own { memory.keep_in_tab(@session.bench) }
+    memory.put_in_address(@session.bench.bike)
+  }
 }
