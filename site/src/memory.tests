@@ -121,6 +121,23 @@ test "a link to another bicycle lifts the locks, and Undo brings them back" {
   expect total(tab) == "$2,911.10" and locked(tab) == ["Frame", "Tires"]
 }
 
+test "a link doesn't cost a tab its bicycle and locks, whatever another tab has saved since" {
+  (one, other) = (open_tab("/"), open_tab(tourer_link))
+  lock(one, ["Frame", "Tires"])
+  lock(other, ["Saddle"])
+  match each(0..3) {
+    0 => {
+      one.visit(tourer_link)
+      expect locked(one) == ["Saddle"]
+      one.press("ctrl+z")
+    }
+    1 => one.visit(one.address().replace("-", ""))
+    else => one.visit("/?bike=5646")
+  }
+
+  expect total(one) == "$2,911.10" and locked(one) == ["Frame", "Tires"]
+}
+
 test "a link that's been cut short says so" {
   tab = open_tab("/?bike=5646-4533-23")
   expect tab.has_text(css(".toast"), "The link's bicycle couldn't be opened.")
