@@ -6,18 +6,29 @@ with test_tabs
 
 const friends_link = "/?bike=5646-4533-2345-34Y4"
 
-type Look = undo | redo | reload | friends_link | own_link | retyped_link | damaged_link | preview
+type Look =
+  | undo
+  | redo
+  | reload
+  | friends_link
+  | other_tabs_link
+  | own_link
+  | retyped_link
+  | damaged_link
+  | preview
+
 type Looks = List<Look> where it.size <= 5
 
-fn take_look(look: Look, tab: BrowserTab, own_code: Str) {
+fn take_look(look: Look, tab: BrowserTab, own: Work, others: Work) {
   match look {
     :undo => tab.press("ctrl+z")
     :redo => tab.press("ctrl+shift+z")
     :reload => tab.reload()
     :friends_link => tab.visit(friends_link)
-    :own_link => tab.visit("/?bike={own_code}")
-    :retyped_link => tab.visit("/?bike={own_code.lower_ascii().replace("-", "")}")
-    :damaged_link => tab.visit("/?bike={own_code[..9]}")
+    :other_tabs_link => tab.visit("/?bike={others.code}")
+    :own_link => tab.visit("/?bike={own.code}")
+    :retyped_link => tab.visit("/?bike={own.code.lower_ascii().replace("-", "")}")
+    :damaged_link => tab.visit("/?bike={own.code[..9]}")
     :preview => {
       tab.press("escape")
       choose(tab, "Frame", "Wren Mini Velo")
@@ -38,13 +49,25 @@ fn do_work(tab: BrowserTab, paint: Str, shelf: Str) -> Work {
   work_in(tab)
 }
 
-test "a tab that only looks leaves the last change for the next visit" (looks: Looks) {
+test "looking around loses neither the tab's own work nor another's" (
+  has_worked: Bool,
+  looks: Looks,
+) {
   set_time_limit(180s)
-  worker = open_tab("/")
-  earlier = do_work(worker, "Plum", "Saddle")
-  looker = open_tab(friends_link)
-  latest = do_work(worker, "Slate", "Handlebar")
+  first = open_tab("/")
+  own = do_work(first, "Plum", "Saddle")
+  second = open_tab(friends_link)
+  (looker, other) = if has_worked { (first, second) } else { (second, first) }
+  latest = do_work(other, "Slate", "Handlebar")
 
-  for look in looks { take_look(look, looker, earlier.code) }
+  // This empties its history, so that Undo can't take back the work itself.
+  if has_worked { looker.reload() }
+  for look in looks { take_look(look, looker, own, latest) }
   expect work_in(open_tab("/")) == latest
+
+  // What was made in this tab is still showing, or is one Undo away.
+  if has_worked {
+    if work_in(looker).code != own.code { looker.press("ctrl+z") }
+    expect work_in(looker) == own
+  }
 }
