@@ -38,14 +38,14 @@ fn bench_in(form: Saved) -> Bench? {
 
 live saved = storage.slot("bench", Saved {})
 
-// The address has no locks, and another tab may save over `saved`. So a reload takes them from
-// here.
+// The address has no locks, and another tab may save over `saved`. So a reload or a link starts
+// from what's here.
 live saved_in_tab = storage.slot("tab-bench", Saved {}, area: :session)
 
 // The bench as it was last left, or the shop's own on a first visit.
 pub fn last_bench() -> Bench {
-  is_this_tabs_own = router.query("bike") == @saved_in_tab.value.code
-  own = if is_this_tabs_own { bench_in(@saved_in_tab.value) } else { none }
+  is_new_visit = router.query("bike") is none
+  own = if is_new_visit { none } else { bench_in(@saved_in_tab.value) }
   own else bench_in(@saved.value) else Bench(Starter.gravel.bike)
 }
 
@@ -59,6 +59,12 @@ pub fn linked_bike() -> Bike? {
     )
     return none
   }
+}
+
+// A code has no locks, but a link to the saved bicycle shouldn't lift the ones that it has.
+pub fn saved_locks(bike: Bike) -> List<Slot> {
+  last = bench_in(@saved.value) else return []
+  if last.bike == bike { last.locked } else { [] }
 }
 
 pub fn keep(current: Bench) {

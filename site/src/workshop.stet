@@ -41,7 +41,11 @@ fn resume() -> Session { Session(memory.last_bench()) }
 // A link's bicycle isn't saved over the customer's own until they change it.
 task open_link {
   if memory.linked_bike() is some(linked) {
-    if linked == @bike { memory.keep_in_tab(@bench) } else { @session.start_from(linked) }
+    if linked == @bike {
+      memory.keep_in_tab(@bench)
+    } else {
+      @session.start_from(linked, locked: memory.saved_locks(linked))
+    }
   }
 }
 

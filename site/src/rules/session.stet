@@ -56,10 +56,10 @@ pub fn Session.unlock(edit self, slots: [Slot]) {
 }
 
 // This isn't a swap but another bicycle, so the locks go with the old one.
-pub fn Session.start_from(edit self, other: Bike) {
-  claim @bench.bike == other and @bench.locked.is_empty()
+pub fn Session.start_from(edit self, other: Bike, locked: [Slot] = []) {
+  claim @bench.bike == other and @bench.locked == locked
 
-  @step_to(Bench(other))
+  @step_to(Bench(other, locked: locked))
 }
 
 pub fn Session.step_back(edit self) { @history.undo(edit @bench) }
