@@ -1,4 +1,4 @@
-import test_tabs { css, open_tab, role }
+import test_tabs { css, open_tab, role, wait }
 import ./helpers { choose, fitted, sheet_titles, start_from, total }
 
 with test_tabs
@@ -30,6 +30,17 @@ test "Undo closes the offers that were made for the bicycle that it replaces" {
   expect tab.count(css(".clash")) == 1
   tab.click("Undo")
   expect fitted(tab) == ["No extras"] and total(tab) == "$2,911.10"
+}
+
+test "pressing Enter twice on Undo takes back two steps, even while a clash is open" {
+  tab = open_tab("/")
+  tab.click("Plum")
+  choose(tab, "Tires", "Terrier 50")
+  choose(tab, "Extras", "Drizzle Fenders")
+  tab.press_in("Undo", "enter")
+  wait(1s)
+  tab.press("enter")
+  expect fitted(tab) == ["No extras"] and tab.is_disabled("Undo") and tab.is_enabled("Redo")
 }
 
 test "a showroom bicycle lifts the locks, and Undo brings them back" {
