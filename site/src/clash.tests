@@ -1,5 +1,5 @@
 import test_tabs { BrowserTab, css, open_tab, role }
-import ./helpers { choose, fitted, open_at_size, sheet_titles, start_from, total }
+import ./helpers { choose, fitted, open_at_size, open_code, sheet_titles, start_from, total }
 
 with test_tabs
 
@@ -109,6 +109,41 @@ test "the focus goes back to the part that was chosen" {
   choose(tab, "Frame", "Albatross Tourer")
   tab.click(each("Never mind", "Make 2 swaps"))
   expect tab.is_focused(css(".shelf li:nth-child(4) .part"))
+}
+
+test "a shortcut that's pressed in a clash sends the focus back to the part too" {
+  tab = clash_with_history()
+  tab.press_in("Preview", each("escape", "ctrl+z", "ctrl+shift+z"))
+  expect tab.is_focused(css(".shelf li:nth-child(4) .part"))
+}
+
+test "a control outside a clash keeps the focus, whatever it does to the clash" {
+  set_time_limit(120s)
+  tab = clash_with_history()
+  control = each("Undo", "Redo", "Moss", "mph", role(:tab, "Frame"))
+  tab.press_in(control, each("enter", "escape", "ctrl+z", "ctrl+shift+z"))
+  expect tab.is_focused(control)
+}
+
+test "a dialog that closes a clash gives the focus back to the button that opened it" {
+  tab = clash_with_history()
+  opener = each("Showroom", "Open a code")
+  if opener == "Showroom" {
+    start_from(tab, "Town bike")
+  } else {
+    open_code(tab, "5646-4533-2345-34Y4")
+  }
+
+  expect tab.is_focused(opener)
+}
+
+// There are two steps each way, so that Undo and Redo are still enabled after one.
+fn clash_with_history() -> BrowserTab {
+  tab = open_tab("/")
+  for paint in ["Plum", "Slate", "Tomato", "Cobalt"] { tab.click(paint) }
+  for _ in 0..2 { tab.press("ctrl+z") }
+  choose(tab, "Frame", "Albatross Tourer")
+  tab
 }
 
 test "a double click on a part doesn't also press the offer that appears under it" {
