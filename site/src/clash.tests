@@ -120,7 +120,7 @@ test "a shortcut that's pressed in a clash sends the focus back to the part too"
 test "a control outside a clash keeps the focus, whatever it does to the clash" {
   set_time_limit(120s)
   tab = clash_with_history()
-  control = each("Undo", "Redo", "Moss", "mph", role(:tab, "Frame"))
+  control = each(role(:button, "Undo"), role(:button, "Redo"), "Moss", "mph", role(:tab, "Frame"))
   tab.press_in(control, each("enter", "escape", "ctrl+z", "ctrl+shift+z"))
   expect tab.is_focused(control)
 }

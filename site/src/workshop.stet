@@ -14,8 +14,8 @@ var has_edited = false
 
 pub var open_slot = Slot.frame
 
-// The focus goes back to this part when a clash closes.
-pub var last_chosen: Part? = none
+// The part whose clash has the focus, and which gets the focus back when that closes.
+pub var focused_part: Part? = none
 
 // A part that was chosen but can't go on yet.
 pub var wanted: Part? = none
@@ -52,14 +52,15 @@ task open_link {
 pub fn open_shelf(slot: Slot) {
   close_clash()
   @open_slot = slot
-  @last_chosen = none
+  @focused_part = none
 }
 
 pub fn choose(part: Part) {
   close_clash()
-  @last_chosen = part
   if not change_to(@bike.with_part(part)) { @wanted = part }
 }
+
+pub fn note_focus(part: Part?) { @focused_part = part }
 
 pub fn preview(index: Int?) { @preview_index = index }
 

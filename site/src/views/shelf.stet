@@ -53,7 +53,7 @@ view PartCard(part: Part) {
   <button
     class="part plain"
     aria-pressed={is_fitted}
-    autofocus={workshop.last_chosen == part}
+    autofocus={workshop.focused_part == part}
     on.click={workshop.choose(part)}
   >
     <span class="picture">
