@@ -43,6 +43,20 @@ test "a copied code or link gives a friend the same bicycle, whatever they had l
   expect friend.is_visible("Plover Gravel in Plum, size Large")
 }
 
+test "a link opens the same bicycle, whether it's followed or pasted" {
+  set_time_limit(120s)
+  query = each(
+    "old_bike=2272-5277-6222-32S7&bike={tourer_code}",
+    "ebike=no&bike={tourer_code}#top",
+    "bike=5646%2D4533%2D2345%2D34Y4",
+    "bike=5646%204533+2345+34Y4",
+  )
+
+  tab = open_tab("/")
+  open_code(tab, " https://example.com/shop/?{query} ")
+  expect total(open_tab("/?{query}")) == "$2,379.70" and total(tab) == "$2,379.70"
+}
+
 test "a part that's only being tried isn't on the sheet or in the code" {
   tab = open_tab("/")
   choose(tab, "Frame", "Swift Carbon Racer")
