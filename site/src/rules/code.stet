@@ -1,5 +1,6 @@
 // The code that shares a bicycle, such as "4456-5455-4332-3628". Its first fourteen symbols are the
 // rows of its parts, size and paint in the catalog, and the last two catch typing mistakes.
+import url
 import ../catalog/chassis { Brakes, Fork, Frame, Tires, Wheels }
 import ../catalog/drivetrain { Cassette, Crankset, Derailleur, Levers }
 import ../catalog/finishing { Extras, FrameSize, Handlebar, Paint, Saddle }
@@ -34,9 +35,13 @@ pub fn decode(text: Str) -> Bike {
 }
 
 // The code in a link to the page. Any other text is given back as it is.
-pub fn within_link(text: Str) -> Str {
-  (_, some(rest)) = text.cut_text("bike=") else return text
-  rest.cut('&').0.cut('#').0
+pub fn within_link(text: Str) -> Text {
+  // Words may have been pasted before the link, so any question mark could begin its query.
+  for piece in text.split('?') {
+    if url.find_param(piece.cut('#').0, "bike") is some(found) { return found }
+  }
+
+  text
 }
 
 pub proof fn restores_the_same_bike(bike: Bike) {

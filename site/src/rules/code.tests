@@ -43,4 +43,5 @@ test "a code that can't be a bicycle says why" {
 }
 
 expect within_link("https://example.com/shop/?bike=AB-CD&from=mail#top") == "AB-CD"
+expect within_link("Like my #1? https://example.com/?bike=AB-CD") == "AB-CD"
 expect within_link("AB-CD") == "AB-CD"
