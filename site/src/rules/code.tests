@@ -7,6 +7,11 @@ test "a code restores its bike, however it's typed" (starter: Starter) {
   expect decode(written.replace("-", "")) == starter.bike
 }
 
+test "a code that's copied out of a letter or a web page still opens" {
+  copied = each("5646–4533–2345–34Y4", "5646-4533-2345-34Y4\u{a0}", "\u{200e}5646-4533-2345-34Y4")
+  expect decode(copied) == Starter.tourer.bike
+}
+
 // People keep their codes, so these must go on meaning the same bicycles as the catalog grows.
 test "the starters' codes never change" {
   expect Starter.all.map(starter => encode(starter.bike)) == [
