@@ -1,3 +1,4 @@
+import unicode
 import ./starters { Starter }
 
 test "a code restores its bike, however it's typed" (starter: Starter) {
@@ -10,6 +11,34 @@ test "a code restores its bike, however it's typed" (starter: Starter) {
 test "a code that's copied out of a letter or a web page still opens" {
   copied = each("5646–4533–2345–34Y4", "5646-4533-2345-34Y4\u{a0}", "\u{200e}5646-4533-2345-34Y4")
   expect decode(copied) == Starter.tourer.bike
+}
+
+fn characters_in(ranges: List<Int>?) -> List<Char> {
+  bounds = ranges else panic("Unicode has no such set")
+  var found = List<Char>()
+  for pair in bounds.chunks(2) {
+    for point in pair[0]..=pair[1] { found.push(Char(point)) }
+  }
+
+  found
+}
+
+test "every dash, space and invisible mark in Unicode is skipped" {
+  gaps = characters_in(unicode.category_ranges("Pd"))
+    + characters_in(unicode.property_ranges("White_Space"))
+    + characters_in(unicode.property_ranges("Default_Ignorable_Code_Point"))
+
+  written = encode(Starter.tourer.bike)
+  for gap in gaps {
+    expect decode("{gap}{written.replace("-", "{gap}")}{gap}") == Starter.tourer.bike
+  }
+}
+
+test "a stray capital or digit is never skipped, in any script" {
+  written = encode(Starter.tourer.bike)
+  for stray in characters_in(unicode.category_ranges(each("Lu", "Nd"))) {
+    expect decode("{written}{stray}") fails _
+  }
 }
 
 // People keep their codes, so these must go on meaning the same bicycles as the catalog grows.
