@@ -1,5 +1,6 @@
 // The code that shares a bicycle, such as "4456-5455-4332-3628". Its first fourteen symbols are the
 // rows of its parts, size and paint in the catalog, and the last two catch typing mistakes.
+import unicode
 import url
 import ../catalog/chassis { Brakes, Fork, Frame, Tires, Wheels }
 import ../catalog/drivetrain { Cassette, Crankset, Derailleur, Levers }
@@ -24,7 +25,7 @@ pub fn encode(build: Build) -> Text { spell(digits_of(build)) }
 pub fn decode(text: Str) -> Bike {
   claim if succeeds { sums_agree(digits_in(text.bytes)) }
 
-  digits = read_digits(text.bytes)
+  digits = read_digits(text)
   if digits.size != symbol_count { fail CodeError.wrong_length(digits.size) }
 
   rows = digits[..row_count]
@@ -117,7 +118,7 @@ fn check_digits(rows: [Digit]) -> (Digit, Digit) {
 }
 
 fn spell(digits: [Digit]) -> Text {
-  claim result.bytes.all(is_readable) and digits_in(result.bytes) == digits
+  claim result.bytes.all(is_dash_or_digit) and digits_in(result.bytes) == digits
 
   var text = ""
   for at, digit in digits {
@@ -128,16 +129,29 @@ fn spell(digits: [Digit]) -> Text {
   text
 }
 
-fn read_digits(bytes: [u8]) -> List<Digit> {
-  if not bytes.all(is_readable) { fail CodeError.strange_symbol }
-  digits_in(bytes)
+fn read_digits(text: Str) -> List<Digit> {
+  claim if text.bytes.all(is_dash_or_digit) { succeeds }
+  claim if succeeds { result == digits_in(text.bytes) }
+
+  for symbol in text.chars {
+    if not is_allowed(symbol) { fail CodeError.strange_symbol }
+  }
+
+  digits_in(text.bytes)
 }
 
 fn digits_in(bytes: [u8]) -> List<Digit> { bytes.filter_map(digit_for) }
 
-fn is_readable(byte: u8) -> Bool {
-  byte == '-' or byte.is_space() or digit_for(byte) is not none
+// Word processors and mail programs put in dashes, spaces and invisible marks of their own.
+fn is_allowed(symbol: Char) -> Bool {
+  if Int(symbol) < 128 and is_dash_or_digit(u8(Int(symbol))) { return true }
+
+  symbol.is_space()
+    or unicode.category(symbol) == :dash_punctuation
+    or unicode.is_default_ignorable(symbol)
 }
+
+fn is_dash_or_digit(byte: u8) -> Bool { byte == '-' or digit_for(byte) is not none }
 
 fn symbol_for(digit: Digit) -> u8 {
   claim result < 128 and digit_for(result) == digit
