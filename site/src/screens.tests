@@ -13,6 +13,13 @@ test "the page fits a phone, and a clash opens in view below the drawing" {
   expect 0.0 <= stage.y and stage.y + stage.height <= heading.y < 700.0
 }
 
+test "a long name for the paint doesn't push the page off a phone" {
+  set_time_limit(120s)
+  tab = open_at_size(360, 740)
+  tab.click("Marigold")
+  expect not tab.overflows_horizontally(css("html"))
+}
+
 test "a printout has the sheet, the code and the chart, and not the catalog" {
   set_time_limit(120s)
   tab = open_tab("/")
