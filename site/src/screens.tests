@@ -1,5 +1,7 @@
-import test_tabs { css, open_tab, wait }
-import ./helpers { choose, open_at_size }
+import test_tabs { css, open_tab, role, wait }
+import ./catalog/finishing { Paint }
+import ./catalog/parts { Slot }
+import ./helpers { choose, open_at_size, start_from }
 
 with test_tabs
 
@@ -18,6 +20,33 @@ test "a long name for the paint doesn't push the page off a phone" {
   tab = open_at_size(360, 740)
   tab.click("Marigold")
   expect not tab.overflows_horizontally(css("html"))
+}
+
+test "no paint, shelf, clash or dialog is wider than the window" {
+  set_time_limit(180s)
+
+  // These are two phones, and the narrowest window that has the catalog beside the drawing.
+  tab = open_at_size(each(320, 360, 897), 740)
+  start_from(tab, "World tourer")
+  controls = Paint.all.map(paint => role(:button, paint.title))
+    + Slot.all.map(slot => role(:tab, slot.title))
+    + [css(".part strong", text: "Market Day Kit")]
+
+  var too_wide = List<Text>()
+  for control in controls {
+    tab.click(control)
+    if tab.overflows_horizontally(css("html, .gears, .sheet, .drawer > *")) {
+      too_wide.push(control)
+    }
+  }
+
+  for opener in ["Showroom", "Open a code", "Share"] {
+    tab.click(opener)
+    if tab.overflows_horizontally(css("dialog")) { too_wide.push(opener) }
+    tab.press("escape")
+  }
+
+  expect too_wide == []
 }
 
 test "a printout has the sheet, the code and the chart, and not the catalog" {
