@@ -2,7 +2,7 @@
 header { display: flex; flex-wrap: wrap; align-items: start; justify-content: space-between; gap: 0.5rem 1rem }
 h2, h3, p { margin: 0 }
 h2 { font-size: 1.3rem }
-.pace, .pace label { display: flex; align-items: center; gap: 0.75rem }
+.pace, .pace label { display: flex; flex-wrap: wrap; align-items: center; gap: 0.75rem }
 .pace input { width: 7rem }
 .key { font-size: 0.8rem }
 
