@@ -4,6 +4,7 @@ import ../catalog/finishing { FrameSize, Paint }
 import ../catalog/parts { Slot }
 import ./build { Build }
 import ./code
+import ./fit { Rule }
 import ./starters { Starter }
 
 // For each of a code's first fourteen places, what each symbol stands for there.
@@ -102,4 +103,34 @@ test "the last two symbols are worked out as they always were" (build: Build) {
   }
 
   expect digits[14..] == [plain % 31, weighted % 31]
+}
+
+// How many parts each slot had when the tally below was taken. Parts added since are left out.
+const tallied_rows = [8, 13, 11, 14, 5, 9, 10, 8, 9, 5, 4, 6]
+
+data Tally { bikes: Int = 0, fingerprint: Int = 0 }
+
+// A code or a save only opens if its parts fit. So if a change to a rule or to a part's figures
+// fails this, see that no bicycle has dropped out before you record the new tally.
+test "the bicycles that had a code all still fit" {
+  set_time_limit(180s)
+  var tally = Tally {}
+  tally.add_bikes(Starter.gravel.bike, 0, 0)
+  expect tally == Tally { bikes: 419_052, fingerprint: 965_779_533 }
+}
+
+// Adds each compatible bicycle that has `start`'s parts in the slots before `place`. `number` tells
+// those parts from any others.
+fn Tally.add_bikes(edit self, start: Build, place: Int, number: Int) {
+  slot = Slot.all.get(place) else {
+    @bikes += 1
+    @fingerprint = (@fingerprint * 31 + number) % 1_000_000_007
+    return
+  }
+
+  settled = Rule.all.filter(rule => rule.slots.max_by(it => Int(it)) == slot)
+  for row, part in slot.parts()[..tallied_rows[place]] {
+    build = start.with_part(part)
+    if settled.all(rule => rule.holds(build)) { @add_bikes(build, place + 1, number * 32 + row) }
+  }
 }
