@@ -3,6 +3,7 @@ import site
 import widgets/shortcuts
 import widgets/toasts
 import widgets/tooltips
+import ./memory
 import ./rules/session { Session }
 import ./rules/sheet
 import ./rules/wording
@@ -15,21 +16,22 @@ import ./views/shelf { Catalog }
 import ./views/showroom
 import ./views/stage { Finish, Stage }
 import ./views/toolbar { Toolbar }
+import ./work
 import ./workshop
 
 // Every other step of a Session is proved to keep each lock and its part. So these are all the ways
 // in which the page can lift a lock, and a handler that's added later gets none of them.
-claim never uses Session.new except [workshop.resume]
+claim never uses Session.new except [work.resume]
 claim never uses Session.unlock except [shelf.LockButton, clash.LocksInTheWay]
 
-claim never uses Session.start_from except [
-  showroom.Showroom,
-  sharing.OpenDialog,
-  workshop.open_link,
-]
+claim never uses Session.start_from except [showroom.Showroom, sharing.OpenDialog, work.open_link]
 
 claim never uses Session.step_back except [run, toolbar.UndoButtons]
 claim never uses Session.step_forward except [run, toolbar.UndoButtons]
+
+// Nor can a handler save a bench of its own making, for a reload to pick up.
+claim never uses memory.keep except [work.step, work.retrace]
+claim never uses memory.keep_in_tab except [work.step, work.retrace, work.open_link]
 
 const config = site.Config { base: "./" }
 

@@ -12,7 +12,16 @@ import ../workshop
 pub view Clash(part: Part) {
   task come_into_view { Window.scroll_into_view("wanted") }
 
-  <div class="clash" id="clash" tabindex="-1" autofocus role="group" aria-labelledby="wanted" on.focusin={workshop.note_focus(part)} on.focusout={workshop.note_focus(none)}>
+  <div
+    class="clash"
+    id="clash"
+    tabindex="-1"
+    autofocus
+    role="group"
+    aria-labelledby="wanted"
+    on.focusin={workshop.note_focus(part)}
+    on.focusout={workshop.note_focus(none)}
+  >
     <header>
       <h2 id="wanted"><small class="muted">"What it takes to fit "</small>{part.title()}</h2>
       <button class="small" on.click={workshop.close_clash()}>"Never mind"</button>

@@ -1,4 +1,5 @@
 import icons { Icon }
+import ../work
 import ../workshop
 import ./sharing { OpenDialog, ShareDialog }
 import ./showroom { Showroom }
@@ -31,7 +32,7 @@ view UndoButtons() {
     class="ghost icon"
     aria-label="Undo"
     data-tip="Undo"
-    disabled={not workshop.session.history.can_undo()}
+    disabled={not work.session.history.can_undo()}
     on.click={workshop.step_back()}
   >
     <Icon name={icons.undo_2}/>
@@ -40,7 +41,7 @@ view UndoButtons() {
     class="ghost icon"
     aria-label="Redo"
     data-tip="Redo"
-    disabled={not workshop.session.history.can_redo()}
+    disabled={not work.session.history.can_redo()}
     on.click={workshop.step_forward()}
   >
     <Icon name={icons.redo_2}/>

@@ -1,0 +1,64 @@
+// The customer's bicycle and locks. Only this file can change or save them, so keep it to these
+// few steps. Whatever else a control does belongs in workshop.stet.
+import ./catalog/parts { Slot }
+import ./memory
+import ./rules/build { Build }
+import ./rules/fit { Bike }
+import ./rules/session { Session }
+
+pub var session = resume()
+
+// Until the customer changes something, all that Undo and Redo can retrace is following a link.
+var has_edited = false
+
+fn resume() -> Session { Session(memory.last_bench()) }
+
+// A link's bicycle isn't saved over the customer's own until they change it.
+task open_link {
+  if memory.linked_bike() is some(linked) {
+    if linked == @session.bench.bike {
+      memory.keep_in_tab(@session.bench)
+    } else {
+      @session.start_from(linked, locked: memory.saved_locks(linked))
+    }
+  }
+}
+
+// Returns false if a clash or a lock forbids it.
+pub fn change_to(changed: Build) -> Bool { step((edit it) => it.change_to(changed)) }
+
+pub fn lock(slot: Slot) { step((edit it) => it.lock(slot)) }
+
+// These four can lift a lock, so app.stet lists the controls that may reach them.
+pub fn unlock(slots: [Slot]) { step((edit it) => it.unlock(slots)) }
+pub fn start_from(other: Bike) { step((edit it) => it.start_from(other)) }
+pub fn step_back() { retrace((edit it) => it.step_back()) }
+pub fn step_forward() { retrace((edit it) => it.step_forward()) }
+
+// Takes a step, and saves the bench if that changed it.
+fn step<R: Owned>(make_change: fn(edit Session) -> R) -> R {
+  before = copy @session.bench
+  answer = make_change(edit @session)
+  if @session.bench != before {
+    @has_edited = true
+    memory.keep(@session.bench)
+  }
+
+  answer
+}
+
+// Going back and forth between a link's bicycle and one's own is only looking, so it leaves what's
+// saved for the next visit alone.
+fn retrace(move: fn(edit Session)) {
+  before = copy @session.bench
+  move(edit @session)
+  if @session.bench == before { return }
+
+  if @has_edited {
+    memory.keep(@session.bench)
+  } else {
+    is_back_at_own = not @session.history.can_undo()
+    if is_back_at_own { memory.keep_in_tab(@session.bench) }
+    memory.put_in_address(@session.bench.bike)
+  }
+}
