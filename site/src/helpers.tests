@@ -42,3 +42,5 @@ pub fn open_at_size(width: Int, height: Int) -> BrowserTab {
   tab.visit("/")
   tab
 }
+
+pub fn shown_code(tab: BrowserTab) -> Text { tab.texts(css(".sheet code")).join("") }
