@@ -126,6 +126,13 @@ pub proof fn tires_never_rub(bike: Bike) {
   claim width <= bike.fork.max_width and radius <= bike.fork.max_radius
 }
 
+// The cranks are at least 260 mm up, even after a third of whatever the fork is short by.
+pub proof fn pedals_clear_the_road(bike: Bike) {
+  spec to_spare = bike.wheels.rim.radius + bike.tires.width - bike.frame.bracket_drop - 260
+  claim to_spare >= 0
+  claim 3 * to_spare >= bike.frame.fork_length - bike.fork.length
+}
+
 // Whichever gear the chain was cut for, the derailleur takes up what any other gear leaves over.
 pub proof fn chain_never_sags(bike: Bike, ring: Int, cog: Int, other_ring: Int, other_cog: Int) {
   require bike.crankset.rings.has(ring) and bike.crankset.rings.has(other_ring)
