@@ -19,7 +19,7 @@ pub table Rule         | slots: [Slot] {
   tire_width           | [:wheels, :tires]
   frame_clearance      | [:frame, :tires, :extras]
   fork_clearance       | [:fork, :tires, :extras]
-  pedal_clearance      | [:frame, :tires]
+  pedal_clearance      | [:frame, :fork, :tires]
   frame_brake          | [:frame, :brakes]
   fork_brake           | [:fork, :brakes]
   wheel_brake          | [:wheels, :brakes]
@@ -91,8 +91,13 @@ pub fn slack(build: Build) -> Int {
   (crankset.largest() - crankset.smallest()) + (cassette.largest() - cassette.smallest())
 }
 
-// How high the cranks' spindle is, with the fork that the frame was designed around.
-pub fn bracket_height(build: Build) -> Int { build.tires.radius() - build.frame.bracket_drop }
+// How high the cranks' spindle is. A short fork lowers it by a third of the shortfall.
+pub fn bracket_height(build: Build) -> Int {
+  build.tires.radius() - build.frame.bracket_drop - fork_shortfall(build).ceil_div(3)
+}
+
+// How much shorter the fork is than the frame is built for. A longer fork earns nothing.
+pub fn fork_shortfall(build: Build) -> Int { max(build.frame.fork_length - build.fork.length, 0) }
 
 // How close the derailleur can hang to the road. A cog's radius is about 2 mm for each tooth.
 fn derailleur_height(build: Build) -> Int {

@@ -63,6 +63,22 @@ test "small wheels can't drop the pedals to the road" {
     == [:pedal_clearance, :derailleur_clearance]
 }
 
+// The Plover is built for 395 mm, and the Albatross for 400.
+test "a short fork lowers the cranks by a third, rounded up, and a long one earns nothing" {
+  plover = Build { ..Starter.gravel.bike, tires: :road_28 }
+  expect bracket_height(plover) == 267
+  expect bracket_height(Build { ..plover, fork: :gravel_air }) == 267
+  expect bracket_height(Build { ..plover, fork: :aero }) == 258
+  expect bracket_height(Build { ..plover, fork: :aero, tires: :road_32 }) == 262
+  expect bracket_height(Build { ..plover, frame: :albatross }) == 263 - 2
+  expect bracket_height(Build { ..plover, frame: :albatross, fork: :aero }) == 263 - 10
+}
+
+test "the cranks may stand at exactly 260 mm" {
+  albatross = Build { ..Starter.tourer.bike, tires: :race_25 }
+  expect bracket_height(albatross) == 260 and Rule.pedal_clearance.holds(albatross)
+}
+
 test "small wheels can't drag the derailleur along the road" {
   expect broken_by(:mini, [:cassette(:eleven_34), :derailleur(:eleven_medium)]) == []
   expect broken_by(:mini, [:cassette(:eleven_34), :derailleur(:eleven_long)])

@@ -108,21 +108,29 @@ test "the last two symbols are worked out as they always were" (build: Build) {
 // How many parts each slot had when the tally below was taken. Parts added since are left out.
 const tallied_rows = [8, 13, 11, 14, 5, 9, 10, 8, 9, 5, 4, 6]
 
-data Tally { bikes: Int = 0, fingerprint: Int = 0 }
+data Tally { bikes: Int = 0, fingerprint: Int = 0, fitting: Int = 0 }
+
+// These had codes before the first release, and the owner gave them up as too low to pedal.
+fn is_withdrawn(build: Build) -> Bool {
+  build.frame == :plover and build.fork == :aero and build.tires is :race_25 | :road_28
+}
 
 // A code or a save only opens if its parts fit. So if a change to a rule or to a part's figures
 // fails this, see that no bicycle has dropped out before you record the new tally.
-test "the bicycles that had a code all still fit" {
+test "the bicycles that had a code all still fit, but for those that were withdrawn" {
   set_time_limit(180s)
   var tally = Tally {}
   tally.add_bikes(Starter.gravel.bike, 0, 0)
-  expect tally == Tally { bikes: 419_052, fingerprint: 965_779_533 }
+  expect tally == Tally { bikes: 419_052, fingerprint: 965_779_533, fitting: 403_728 }
 }
 
-// Adds each compatible bicycle that has `start`'s parts in the slots before `place`. `number` tells
-// those parts from any others.
+// Adds each compatible or withdrawn bicycle that has `start`'s parts in the slots before `place`.
+// `number` tells those parts from any others.
 fn Tally.add_bikes(edit self, start: Build, place: Int, number: Int) {
   slot = Slot.all.get(place) else {
+    fits = fit.is_compatible(start)
+    expect fits != is_withdrawn(start)
+    @fitting += Int(fits)
     @bikes += 1
     @fingerprint = (@fingerprint * 31 + number) % 1_000_000_007
     return
@@ -131,6 +139,10 @@ fn Tally.add_bikes(edit self, start: Build, place: Int, number: Int) {
   settled = Rule.all.filter(rule => rule.slots.max_by(it => Int(it)) == slot)
   for row, part in slot.parts()[..tallied_rows[place]] {
     build = start.with_part(part)
-    if settled.all(rule => rule.holds(build)) { @add_bikes(build, place + 1, number * 32 + row) }
+    if settled.all(
+      rule => rule.holds(build) or (rule == :pedal_clearance and is_withdrawn(build))
+    ) {
+      @add_bikes(build, place + 1, number * 32 + row)
+    }
   }
 }

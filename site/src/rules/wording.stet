@@ -43,7 +43,7 @@ pub fn clash(rule: Rule, build: Build) -> Text {
     :tire_width => "The tires are {tires.width} mm wide, and the rims take {wheels.min_tire} to {wheels.max_tire} mm."
     :frame_clearance => rubbing(build, "frame", frame.max_width, frame.max_radius)
     :fork_clearance => rubbing(build, "fork", fork.max_width, fork.max_radius)
-    :pedal_clearance => "These tires hold the cranks {fit.bracket_height(build)} mm up, and the pedals need {fit.min_bracket_height} mm to clear the road."
+    :pedal_clearance => low_cranks(build)
     :frame_brake => "These are {brakes.mount.label}, and the frame takes {frame.mount.label}."
     :fork_brake => "These are {brakes.mount.label}, and the fork takes {fork.mount.label}."
     :wheel_brake if wheels.is_disc => "The brakes grip the rim, and the wheels are made for discs."
@@ -81,6 +81,14 @@ fn rubbing(build: Build, place: Str, max_width: Int, max_radius: Int) -> Text {
   }
 
   "{subject} stand {build.tires.radius() + fenders - max_radius} mm too tall for the {place}."
+}
+
+fn low_cranks(build: Build) -> Text {
+  heights = "hold the cranks {fit.bracket_height(build)} mm up, and the pedals need {fit.min_bracket_height} mm to clear the road."
+  shortfall = fit.fork_shortfall(build)
+  if shortfall == 0 { return "These tires {heights}" }
+
+  "With a fork that's {shortfall} mm shorter than the frame is built for, these tires {heights}"
 }
 
 // What a customer needs to know about a part, in order to see what it fits.

@@ -37,6 +37,12 @@ test "a tire that rubs is said to be too wide or too tall, with its fenders" {
   ]
 }
 
+test "low cranks aren't blamed on a fork that's long enough" {
+  low = Build { ..Starter.gravel.bike, fork: each(:gravel, :gravel_air), tires: :mini_50 }
+  expect clash(:pedal_clearance, low)
+    == "These tires hold the cranks 181 mm up, and the pedals need 260 mm to clear the road."
+}
+
 test "a clash of brakes, levers or mounts says which part has what" {
   expect clashes(:tourer, :brakes(:caliper)) == [
     "These are caliper brakes, and the frame takes disc brakes.",
