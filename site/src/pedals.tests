@@ -1,6 +1,6 @@
 // A fork that's too short for its frame lowers the cranks, and the page has to say so.
 import test_tabs { BrowserTab, css, open_tab }
-import ./helpers { choose, fitted, lock, shown_code, start_from, total }
+import ./helpers { choose, fitted, lock, locked, open_code, shown_code, start_from, total }
 
 with test_tabs
 
@@ -55,4 +55,21 @@ test "on its own fork, the Plover still takes a Whippet" {
   tab = open_tab("/")
   choose(tab, "Tires", "Whippet Cotton 28")
   expect fitted(tab) == ["Whippet Cotton 28"] and total(tab) == "$2,931.10"
+}
+
+test "a code or a link that's too low is refused with the reason, and changes nothing" {
+  tab = open_tab("/")
+  choose(tab, "Saddle", "Perch Leather")
+  lock(tab, ["Saddle"])
+  reason = "That code names parts that don't fit together. {too_low(258)}"
+  if each(true, false) {
+    open_code(tab, "4253-5455-4332-36VB")
+    expect tab.texts(css("dialog .alert")) == [reason]
+    tab.click("Cancel")
+  } else {
+    tab.visit("/?bike=4253-5455-4332-36VB")
+    expect tab.has_text(css(".toast"), reason)
+  }
+
+  expect shown_code(tab) == "4456-5455-4342-363C" and locked(tab) == ["Saddle"]
 }

@@ -17,7 +17,12 @@ pub const symbol_count = 16
 
 pub type Digit = Int where 0 <= it < base
 
-pub type CodeError = strange_symbol | wrong_length(Int) | mistyped | unknown_part | parts_clash
+pub type CodeError =
+  | strange_symbol
+  | wrong_length(Int)
+  | mistyped
+  | unknown_part
+  | parts_clash(Build)
 
 pub fn encode(build: Build) -> Text { spell(digits_of(build)) }
 
@@ -32,7 +37,7 @@ pub fn decode(text: Str) -> Bike {
   if (digits[14], digits[15]) != check_digits(rows) { fail CodeError.mistyped }
 
   found = build_at(rows) else fail CodeError.unknown_part
-  Bike.of(found) else fail CodeError.parts_clash
+  Bike.of(found) else fail CodeError.parts_clash(found)
 }
 
 // The code in a link to the page. Any other text is given back as it is.

@@ -69,7 +69,9 @@ test "a code that can't be a bicycle says why" {
   expect decode("") fails CodeError.wrong_length(0)
   expect decode("{encode(Starter.gravel.bike)}2") fails CodeError.wrong_length(17)
   expect decode("vélo") fails CodeError.strange_symbol
-  expect decode(encode(Starter.racer.bike.with_part(:tires(:fat_120)))) fails CodeError.parts_clash
+
+  clashing = Starter.racer.bike.with_part(:tires(:fat_120))
+  expect decode(encode(clashing)) fails CodeError.parts_clash(clashing)
 
   rows: List<Digit> = List.filled(row_count, 30)
   (plain, weighted) = check_digits(rows)

@@ -120,5 +120,9 @@ pub table code_problem(error: CodeError) -> Text {
   :wrong_length(size) => "A code has {code.symbol_count} letters and digits, and this has {size}."
   :mistyped           => "Something in that code is mistyped. Check it again."
   :unknown_part       => "That code names a part that isn't in this catalog."
-  :parts_clash        => "That code names parts that don't fit together."
+  :parts_clash(build) => "That code names parts that don't fit together. {all_clashes(build)}"
+}
+
+fn all_clashes(build: Build) -> Text {
+  fit.broken_rules(build).map(rule => clash(rule, build)).join(" ")
 }

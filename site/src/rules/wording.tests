@@ -62,3 +62,8 @@ test "a clash of brakes, levers or mounts says which part has what" {
     "A drop bar leaves no room for the basket.",
   ]
 }
+
+test "a code whose parts clash is refused with every reason" {
+  expect code_problem(:parts_clash(Starter.racer.bike.with_part(:extras(:market))))
+    .ends_with("The fork has no eyelets for a fender. A drop bar leaves no room for the basket.")
+}
