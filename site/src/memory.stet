@@ -62,8 +62,14 @@ pub fn linked_bike() -> Bike? {
 }
 
 // A code has no locks, but a link to the saved bicycle shouldn't lift the ones that it has.
-pub fn saved_locks(bike: Bike) -> List<Slot> {
-  last = bench_in(@saved.value) else return []
+pub fn locks_for_link(bike: Bike) -> List<Slot> { saved_locks(@saved.value, bike) }
+
+fn saved_locks(form: Saved, bike: Bike) -> List<Slot> {
+  // Any locks that a link arrives with were saved for that very bicycle, and it gets all of those.
+  claim result.is_empty() or bench_in(form) == Bench(bike, locked: result)
+  claim if bench_in(form) is some(kept) and kept.bike == bike { result == kept.locked }
+
+  last = bench_in(form) else return []
   if last.bike == bike { last.locked } else { [] }
 }
 

@@ -1,6 +1,6 @@
 import test_tabs { css, open_tab, role }
 import ./catalog/parts { Slot }
-import ./helpers { choose, lock, locked, total }
+import ./helpers { choose, lock, locked, shown_code, total }
 
 with test_tabs
 
@@ -119,6 +119,21 @@ test "a link to another bicycle lifts the locks, and Undo brings them back" {
   expect total(tab) == "$2,379.70" and locked(tab) == []
   tab.click("Undo")
   expect total(tab) == "$2,911.10" and locked(tab) == ["Frame", "Tires"]
+}
+
+test "a link that differs only in its saddle, size or paint arrives with no locks" {
+  (linked, price) = each(
+    ("4456-5455-4342-363C", "$2,985.65"),
+    ("4456-5455-4332-463A", "$2,911.10"),
+    ("4456-5455-4332-3739", "$2,911.10"),
+  )
+
+  tab = open_tab("/")
+  lock(tab, ["Saddle"])
+  tab.visit("/?bike={linked}")
+  expect shown_code(tab) == linked and total(tab) == price and locked(tab) == []
+  tab.click("Undo")
+  expect total(tab) == "$2,911.10" and locked(tab) == ["Saddle"]
 }
 
 test "a link doesn't cost a tab its bicycle and locks, whatever another tab has saved since" {

@@ -19,7 +19,7 @@ task open_link {
     if linked == @session.bench.bike {
       memory.keep_in_tab(@session.bench)
     } else {
-      @session.start_from(linked, locked: memory.saved_locks(linked))
+      @session.start_from(linked, locked: memory.locks_for_link(linked))
     }
   }
 }
