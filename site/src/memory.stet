@@ -1,6 +1,5 @@
 // Keeps the bicycle between visits. The address has this tab's bicycle, so that it can be reloaded,
 // bookmarked or sent. The browser's storage has the last one that was worked on, with its locks.
-import json { Json }
 import router
 import storage
 import widgets/toasts
@@ -8,33 +7,9 @@ import ./catalog/parts { Slot }
 import ./rules/bench { Bench }
 import ./rules/code
 import ./rules/fit { Bike }
+import ./rules/saves { Saved, bench_in, saved_form }
 import ./rules/starters { Starter }
 import ./rules/wording
-
-data Saved { code: Text = "", locked: List<Text> = [] }
-Saved is Json
-
-fn saved_form(current: Bench) -> Saved {
-  // It reads back as the same bicycle, with every one of its locks.
-  claim bench_in(result) == current
-
-  Saved { code: code.encode(current.bike), locked: names_of(current.locked) }
-}
-
-fn names_of(slots: [Slot]) -> List<Text> {
-  claim slots_named(result) == slots
-
-  var names = List<Text>()
-  for slot in slots { names.push(slot.name) }
-  names
-}
-
-fn slots_named(names: [Text]) -> List<Slot> { names.filter_map(name => Slot.from_name(name)) }
-
-fn bench_in(form: Saved) -> Bench? {
-  bike = code.decode(form.code) catch _ { return none }
-  Bench(bike, locked: slots_named(form.locked))
-}
 
 live saved = storage.slot("bench", Saved {})
 
