@@ -44,3 +44,19 @@ pub fn open_at_size(width: Int, height: Int) -> BrowserTab {
 }
 
 pub fn shown_code(tab: BrowserTab) -> Text { tab.texts(css(".sheet code")).join("") }
+
+// What the Showroom says of each earlier bicycle.
+pub fn earlier(tab: BrowserTab) -> List<Text> {
+  tab.click("Showroom")
+  cards = List.filled_by(tab.count(css(".earlier li")), row => {
+    tab.texts(css(".earlier li:nth-child({row + 1}) :is(strong, small, code)")).join(" | ")
+  })
+
+  tab.click("Cancel")
+  cards
+}
+
+pub fn pick_earlier(tab: BrowserTab, row: Int) {
+  tab.click("Showroom")
+  tab.click(css(".earlier li:nth-child({row + 1}) button"))
+}

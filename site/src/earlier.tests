@@ -1,0 +1,70 @@
+import test_tabs { BrowserTab, css, open_tab }
+import ./helpers { choose, earlier, lock, locked, pick_earlier, shown_code, start_from }
+
+with test_tabs
+
+const tourer_code = "5646-4533-2345-34Y4"
+const own_card = "Plover Gravel | Lagoon, size M, 1 lock | $2,985.65"
+
+fn open_with_own_bike() -> BrowserTab {
+  tab = open_tab("/")
+  choose(tab, "Saddle", "Perch Leather")
+  lock(tab, ["Saddle"])
+  tab
+}
+
+fn explorers(paints: [Text]) -> List<Text> {
+  paints.map(paint => "Plover Gravel | {paint}, size M | $2,911.10")
+}
+
+test "a bicycle that the Showroom replaced comes back after a reload, with its lock" {
+  set_time_limit(120s)
+  tab = open_with_own_bike()
+  start_from(tab, "Town bike")
+  start_from(tab, "Road racer")
+  tab.reload()
+  expect earlier(tab) == [own_card]
+
+  pick_earlier(tab, 0)
+  expect shown_code(tab) == "4456-5455-4342-363C" and locked(tab) == ["Saddle"]
+  tab.click("Undo")
+  expect shown_code(tab) == "2272-5277-6222-32S7" and locked(tab) == []
+  expect earlier(tab) == [own_card]
+}
+
+test "a link lists one's own bicycle in every tab, but only once it's changed" {
+  set_time_limit(120s)
+  own = open_with_own_bike()
+  linked = open_tab("/?bike={tourer_code}")
+  expect earlier(linked) == []
+  own.click("Showroom")
+  expect not own.is_visible("Your earlier bicycles")
+
+  linked.click("Plum")
+  expect own.is_visible("Your earlier bicycles") and own.count(css(".earlier .bicycle")) == 1
+  own.click("Cancel")
+  expect earlier(own) == [own_card] and earlier(linked) == [own_card]
+}
+
+test "the list has the newest five, and each code once with its latest locks" {
+  set_time_limit(180s)
+  tab = open_tab("/")
+  for paint in ["Tomato", "Marigold", "Moss", "Seafoam", "Cobalt", "Plum"] {
+    start_from(tab, "Gravel explorer")
+    tab.click(paint)
+  }
+
+  start_from(tab, "Town bike")
+  expect earlier(tab) == explorers(["Plum", "Cobalt", "Seafoam", "Moss", "Marigold"])
+
+  pick_earlier(tab, 3)
+  lock(tab, ["Frame"])
+  start_from(tab, "Town bike")
+  cards = earlier(tab)
+  expect cards[0] == "Plover Gravel | Moss, size M, 1 lock | $2,911.10"
+  expect cards[1..] == explorers(["Plum", "Cobalt", "Seafoam", "Marigold"])
+
+  lock(tab, ["Tires"])
+  pick_earlier(tab, 0)
+  expect tab.is_visible("Plover Gravel in Moss, size Medium") and locked(tab) == ["Frame"]
+}
