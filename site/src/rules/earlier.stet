@@ -1,0 +1,36 @@
+// The bicycles that have been saved over, newest first.
+import json
+import ./bench { Bench }
+import ./code
+import ./fit { Bike }
+import ./saves { Saved, bench_in, saved_form }
+import ./starters { Starter }
+
+const max_listed = 5
+
+// Whether `last` joins the list when `next` is saved over it. `changed_from` is what the tab had
+// before a change, an Undo or a Redo, and is none if `next` is from the Showroom or a code.
+pub fn joins(last: Bench, next: Bike, changed_from: Bike?) -> Bool {
+  is_from_showroom =
+    last.locked.is_empty() and Starter.all.any(starter => starter.bike == last.bike)
+  next != last.bike and changed_from != last.bike and not is_from_showroom
+}
+
+// The list once `newest` has joined it. The others aren't opened, so one that can't be stays too.
+pub fn with_newest(listed: [Saved], newest: Bench) -> List<Saved> {
+  spec written = code.encode(newest.bike)
+  claim result.size == min(1 + listed.count(it => it.code != written), 5)
+  claim bench_in(result[0]) == newest
+  claim result[1..] == listed.filter(it => it.code != written)[..result.size - 1]
+
+  form = saved_form(newest)
+  var forms = [form] + listed.filter(other => other.code != form.code)
+  forms.truncate(max_listed)
+  forms
+}
+
+// A record that's damaged is read as an empty one, so that it doesn't take the others with it.
+pub fn read_list(text: Str) -> List<Saved>? {
+  records = try json.try_decode<List<json.Tree>>(text)
+  records.map(record => json.try_decode<Saved>(json.encode(record)) else Saved {})
+}

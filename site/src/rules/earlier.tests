@@ -1,0 +1,29 @@
+import ../catalog/finishing { Paint }
+import ./build { Build }
+
+fn painted(paint: Paint) -> Bike { Build { ..Starter.gravel.bike, paint } }
+
+test "a bicycle joins if it's replaced, but not if it's changed or saved again" {
+  last = Bench(painted(:plum), locked: [:saddle])
+  expect joins(last, painted(:moss), none)
+  expect joins(last, painted(:moss), painted(:slate))
+  expect not joins(last, painted(:moss), painted(:plum))
+  expect not joins(last, painted(:plum), none)
+}
+
+test "a showroom bicycle joins only if it has a lock or a change" {
+  bike = each(Starter.all).bike
+  expect not joins(Bench(bike), painted(:moss), none)
+  expect joins(Bench(bike, locked: [:extras]), painted(:moss), none)
+  expect joins(Bench(Build { ..bike, size: :large }), painted(:moss), none)
+}
+
+test "a list reads back as it was written" (listed: List<Saved>) {
+  expect read_list(json.encode(listed)) == listed
+}
+
+test "a damaged record leaves the others as they were" {
+  expect read_list(
+    `[{"code": "A", "locked": ["fork"]}, 7, {"code": "B", "locked": 1}, {"code": "C"}]`
+  ) == [Saved { code: "A", locked: ["fork"] }, Saved {}, Saved {}, Saved { code: "C" }]
+}
