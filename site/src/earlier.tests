@@ -1,5 +1,5 @@
 import test_tabs { BrowserTab, css, open_tab }
-import ./helpers { choose, earlier, lock, locked, pick_earlier, shown_code, start_from }
+import ./helpers { choose, earlier, lock, locked, open_code, pick_earlier, shown_code, start_from }
 
 with test_tabs
 
@@ -67,4 +67,70 @@ test "the list has the newest five, and each code once with its latest locks" {
   lock(tab, ["Tires"])
   pick_earlier(tab, 0)
   expect tab.is_visible("Plover Gravel in Moss, size Medium") and locked(tab) == ["Frame"]
+}
+
+test "picking the oldest of a full list brings it back, though the newest pushes it off" {
+  set_time_limit(180s)
+  tab = open_tab("/")
+  for paint in ["Tomato", "Marigold", "Moss", "Seafoam", "Cobalt", "Plum"] {
+    start_from(tab, "Gravel explorer")
+    tab.click(paint)
+  }
+
+  pick_earlier(tab, 4)
+  expect tab.is_visible("Plover Gravel in Tomato, size Medium")
+  expect earlier(tab) == explorers(["Plum", "Cobalt", "Seafoam", "Moss", "Marigold"])
+}
+
+test "what another tab saved and listed a moment ago isn't lost" {
+  tab = open_with_own_bike()
+  tab.store(:local, "earlier", "[{tab.stored(:local, "bench") else ""}]", is_heard: false)
+  tab.store(:local, "bench", `{"code": "5646-4533-2345-34Y4", "locked": ["fork"]}`, is_heard: false)
+  tab.click("Plum")
+  expect earlier(tab) == ["Albatross Tourer | Moss, size M, 1 lock | $2,379.70", own_card]
+}
+
+test "a bicycle isn't saved over if there's no room to list it" {
+  tab = open_with_own_bike()
+  tab.set_storage_full(true)
+  open_code(tab, tourer_code)
+  expect shown_code(tab) == tourer_code
+  expect shown_code(open_tab("/")) == "4456-5455-4342-363C"
+
+  tab.set_storage_full(false)
+  tab.click("Plum")
+  later = open_tab("/")
+  expect shown_code(later) == shown_code(tab) and earlier(later) == [own_card]
+}
+
+test "an earlier bicycle that can't be opened says why, and doesn't disturb the others" {
+  set_time_limit(120s)
+  tab = open_with_own_bike()
+  stored = """
+    [\{"code": "4272-5477-6332-3644", "locked": ["frame"]}, 7,
+    \{"code": "5646-4533-2345-34Y4", "locked": ["fork", "tires"]}]
+    """
+  tab.store(:local, "earlier", stored)
+  cards = earlier(tab)
+  expect cards[0].starts_with("This one can't be opened | 4272-5477-6332-3644 | ")
+  expect cards[0].contains("255 mm")
+  expect cards[1..] == [
+    "This one can't be opened | It was damaged.",
+    "Albatross Tourer | Moss, size M, 2 locks | $2,379.70",
+  ]
+
+  tab.click("Showroom")
+  expect tab.count(css(".earlier button")) == 1
+  tab.click(css(".earlier button strong"))
+  expect shown_code(tab) == tourer_code and locked(tab) == ["Fork", "Tires"]
+  tab.reload()
+  expect earlier(tab) == [Text(own_card)] + cards
+}
+
+test "a list that's unreadable costs neither the saved bicycle nor the next to join" {
+  tab = open_with_own_bike()
+  tab.store(:local, "earlier", "[")
+  tab.reload()
+  start_from(tab, "Town bike")
+  expect earlier(tab) == [own_card]
 }

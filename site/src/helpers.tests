@@ -49,7 +49,8 @@ pub fn shown_code(tab: BrowserTab) -> Text { tab.texts(css(".sheet code")).join(
 pub fn earlier(tab: BrowserTab) -> List<Text> {
   tab.click("Showroom")
   cards = List.filled_by(tab.count(css(".earlier li")), row => {
-    tab.texts(css(".earlier li:nth-child({row + 1}) :is(strong, small, code)")).join(" | ")
+    card = ".earlier li:nth-child({row + 1})"
+    tab.texts(css("{card} strong, {card} code, {card} small")).join(" | ")
   })
 
   tab.click("Cancel")
@@ -58,5 +59,5 @@ pub fn earlier(tab: BrowserTab) -> List<Text> {
 
 pub fn pick_earlier(tab: BrowserTab, row: Int) {
   tab.click("Showroom")
-  tab.click(css(".earlier li:nth-child({row + 1}) button"))
+  tab.click(css(".earlier li:nth-child({row + 1}) strong"))
 }

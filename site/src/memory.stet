@@ -1,11 +1,13 @@
 // Keeps the bicycle between visits. The address has this tab's bicycle, so that it can be reloaded,
-// bookmarked or sent. The browser's storage has the last one that was worked on, with its locks.
+// bookmarked or sent. The browser's storage has the last one that was worked on, with its locks,
+// and a few that were saved over.
 import router
 import storage
 import widgets/toasts
 import ./catalog/parts { Slot }
 import ./rules/bench { Bench }
 import ./rules/code
+import ./rules/earlier
 import ./rules/fit { Bike }
 import ./rules/saves { Saved, bench_in, saved_form }
 import ./rules/starters { Starter }
@@ -16,6 +18,10 @@ live saved = storage.slot("bench", Saved {})
 // The address has no locks, and another tab may save over `saved`. So a reload or a link starts
 // from what's here.
 live saved_in_tab = storage.slot("tab-bench", Saved {}, area: :session)
+
+live replaced = storage.slot("earlier", List<Saved>(), from_text: earlier.read_list)
+
+pub live earlier_bikes = @replaced.value
 
 // The bench as it was last left, or the shop's own on a first visit.
 pub fn last_bench() -> Bench {
@@ -48,10 +54,23 @@ fn saved_locks(form: Saved, bike: Bike) -> List<Slot> {
   if last.bike == bike { last.locked } else { [] }
 }
 
-pub fn keep(current: Bench) {
-  @saved.set(saved_form(current))
+// `changed_from` is the bicycle that `current` was made from, or none if it's a fresh start.
+pub fn keep(current: Bench, changed_from: Bike?) {
+  if make_way_for(current.bike, changed_from) { @saved.set(saved_form(current)) }
   keep_in_tab(current)
   put_in_address(current.bike)
+}
+
+// Lists the saved bicycle if `next` replaces it. Returns false if the browser refused to, since
+// saving over it would then lose it.
+fn make_way_for(next: Bike, changed_from: Bike?) -> Bool {
+  // This tab may not have heard of another's save yet.
+  @saved.read_again()
+  last = bench_in(@saved.value) else return true
+  if not earlier.joins(last, next, changed_from) { return true }
+
+  @replaced.change(it => it = earlier.with_newest(it, last))
+  not @replaced.has_failed
 }
 
 pub fn keep_in_tab(current: Bench) { @saved_in_tab.set(saved_form(current)) }

@@ -31,17 +31,20 @@ pub fn lock(slot: Slot) { step((edit it) => it.lock(slot)) }
 
 // These four can lift a lock, so app.stet lists the controls that may reach them.
 pub fn unlock(slots: [Slot]) { step((edit it) => it.unlock(slots)) }
-pub fn start_from(other: Bike) { step((edit it) => it.start_from(other)) }
 pub fn step_back() { retrace((edit it) => it.step_back()) }
 pub fn step_forward() { retrace((edit it) => it.step_forward()) }
 
+pub fn start_from(other: Bike, locked: [Slot]) {
+  step((edit it) => it.start_from(other, locked: locked), is_fresh_start: true)
+}
+
 // Takes a step, and saves the bench if that changed it.
-fn step<R: Owned>(make_change: fn(edit Session) -> R) -> R {
+fn step<R: Owned>(make_change: fn(edit Session) -> R, is_fresh_start: Bool = false) -> R {
   before = copy @session.bench
   answer = make_change(edit @session)
   if @session.bench != before {
     @has_edited = true
-    memory.keep(@session.bench)
+    memory.keep(@session.bench, if is_fresh_start { none } else { before.bike })
   }
 
   answer
@@ -55,7 +58,7 @@ fn retrace(move: fn(edit Session)) {
   if @session.bench == before { return }
 
   if @has_edited {
-    memory.keep(@session.bench)
+    memory.keep(@session.bench, before.bike)
   } else {
     is_back_at_own = not @session.history.can_undo()
     if is_back_at_own { memory.keep_in_tab(@session.bench) }

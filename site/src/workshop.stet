@@ -68,9 +68,9 @@ pub fn set_paint(paint: Paint) { _ = work.change_to(Build { ..@bike, paint }) }
 
 pub fn set_size(size: FrameSize) { _ = work.change_to(Build { ..@bike, size }) }
 
-pub fn start_from(other: Bike) {
+pub fn start_from(other: Bike, locked: [Slot] = []) {
   close_clash()
-  work.start_from(other)
+  work.start_from(other, locked)
 }
 
 pub fn step_back() {

@@ -126,3 +126,12 @@ pub table code_problem(error: CodeError) -> Text {
 fn all_clashes(build: Build) -> Text {
   fit.broken_rules(build).map(rule => clash(rule, build)).join(" ")
 }
+
+// Why a save that has this code can't be opened. Nobody typed it, so it can't have been mistyped.
+pub fn save_problem(written: Str) -> Text {
+  _ = code.decode(written) catch error {
+    if error is :unknown_part | :parts_clash(_) { return code_problem(error) }
+  }
+
+  "It was damaged."
+}

@@ -1,14 +1,18 @@
-// The shop's ready-made bicycles.
+// The shop's ready-made bicycles, and the customer's earlier ones.
 import widgets/dialog
 import ../drawing/portrait { Portrait }
+import ../memory
+import ../rules/bench { Bench }
+import ../rules/fit { Bike }
+import ../rules/saves { bench_in }
 import ../rules/sheet
 import ../rules/starters { Starter }
 import ../rules/wording
 import ../workshop
 
 pub view Showroom(on.close) {
-  fn start_from(starter: Starter) {
-    workshop.start_from(starter.bike)
+  fn start_from(picked: Bench) {
+    workshop.start_from(picked.bike, locked: picked.locked)
     on.close()
   }
 
@@ -19,13 +23,56 @@ pub view Showroom(on.close) {
     </p>
     <div class="floor">
       for starter in Starter.all {
-        <button class="plain" on.click={start_from(starter)}>
-          <span class="picture"><Portrait build={starter.bike}/></span>
-          <strong>{starter.title}</strong>
-          <small class="muted">{wording.dollars(sheet.total(starter.bike))}</small>
-        </button>
+        <Card bike={starter.bike} title={starter.title} on.pick={start_from(Bench(starter.bike))}/>
       }
     </div>
+    if not memory.earlier_bikes.is_empty() {
+      <section class="earlier" aria-labelledby="earlier-title">
+        <h2 id="earlier-title">"Your earlier bicycles"</h2>
+        <p class="muted">"Each comes back with the locks that it had."</p>
+        <ul class="floor">
+          for row, form in memory.earlier_bikes key row {
+            if bench_in(form) is some(bench) {
+              <li>
+                <Card
+                  bike={bench.bike}
+                  title={bench.bike.frame.title}
+                  detail={finish_and_locks(bench)}
+                  on.pick={start_from(bench)}
+                />
+              </li>
+            } else {
+              <Unopened written={form.code}/>
+            }
+          }
+        </ul>
+      </section>
+    }
     <footer><button on.click={on.close()}>"Cancel"</button></footer>
   </dialog.Dialog>
+}
+
+view Card(bike: Bike, title: Str, detail: Str = "", on.pick) {
+  <button class="plain" on.click={on.pick()}>
+    <span class="picture"><Portrait build={bike}/></span>
+    <strong>{title}</strong>
+    if detail != "" { <small class="muted">{detail}</small> }
+    <small class="muted">{wording.dollars(sheet.total(bike))}</small>
+  </button>
+}
+
+// Two earlier bicycles often have the same frame and total.
+fn finish_and_locks(bench: Bench) -> Text {
+  finish = "{bench.bike.paint.title}, size {bench.bike.size.letter}"
+  if bench.locked.is_empty() { return finish }
+
+  "{finish}, {bench.locked.size.with_noun("lock", "locks")}"
+}
+
+view Unopened(written: Str) {
+  <li class="unopened">
+    <strong>"This one can't be opened"</strong>
+    if written != "" { <code>{written}</code> }
+    <small class="muted">{wording.save_problem(written)}</small>
+  </li>
 }
