@@ -1,5 +1,5 @@
 // A save that can't be opened is reported, until the customer dismisses that.
-import test_tabs { BrowserTab, css, open_blank_tab }
+import test_tabs { BrowserTab, css, open_blank_tab, open_tab }
 import ./helpers { total }
 
 with test_tabs
@@ -35,4 +35,82 @@ test "a save that no longer fits gets a notice, which lasts until it's dismissed
 test "a save that's unreadable is said to be damaged, with no code" {
   expect visit_with("oops").texts(css(".notice p"))
     == ["Your saved bicycle couldn't be opened. It was damaged."]
+}
+
+test "however a save is spoiled, its notice gives the reason and any code" {
+  (stored, written, reason) = each(
+    (save_of("4253-5455-4332-36VB"), "4253-5455-4332-36VB", "258 mm"),
+    (save_of("Z222-2222-2222-22ZK"), "Z222-2222-2222-22ZK", "isn't in this catalog"),
+    (save_of("5646-4533-2354-34Y4"), "5646-4533-2354-34Y4", "It was damaged."),
+    (save_of("5646"), "5646", "It was damaged."),
+    (
+      Text(`{"code": "5646-4533-2345-34Y4", "locked": 1}`),
+      "5646-4533-2345-34Y4",
+      "It was damaged.",
+    ),
+    (Text(`{"code": 7}`), "", "It was damaged."),
+    (Text(`{}`), "", "It was damaged."),
+    (Text("null"), "", "It was damaged."),
+    (Text(""), "", "It was damaged."),
+  )
+
+  tab = visit_with(stored)
+  expect tab.count(css(".notice"), showing: reason) == 1
+  expect reported_codes(tab).join("") == written
+}
+
+type Save = missing | sound | spoiled
+
+fn Save.text(self, spoiled_code: Str) -> Text? {
+  match self {
+    :missing => none
+    :sound => save_of("5646-4533-2345-34Y4")
+    :spoiled => save_of(spoiled_code)
+  }
+}
+
+test "just the saves that the page would have started from are reported, until each is dismissed" {
+  set_time_limit(120s)
+  (shared, own, is_link) = (each(Save.all), each(Save.all), each(false, true))
+  address = if is_link { "/?bike=2272-5277-6222-32S7" } else { "/" }
+  tab = visit_with(shared.text(low_code), in_tab: own.text("5646"), address: address)
+
+  // With a bicycle in its address, a tab tries its own save first.
+  var expected = List<Text>()
+  if is_link and own == :spoiled { expected.push("5646") }
+  if shared == :spoiled and not (is_link and own == :sound) { expected.push(low_code) }
+  expect reported_codes(tab) == expected and tab.count(css(".notice")) == expected.size
+
+  for at in 0..expected.size {
+    tab.click(css(".notice:first-of-type button"))
+    tab.reload()
+    expect reported_codes(tab) == expected[at + 1..]
+  }
+
+  expect tab.count(css(".notice")) == 0
+  if shared == :sound { expect tab.stored(:local, "bench") == shared.text("") }
+  if own == :sound { expect tab.stored(:session, "tab-bench") == own.text("") }
+}
+
+test "a save that was never tried is reported when it's saved over, in every tab" {
+  tab = visit_with(
+    save_of(low_code),
+    in_tab: save_of("5646-4533-2345-34Y4"),
+    address: "/?bike=5646-4533-2345-34Y4",
+  )
+
+  tab.click("Plum")
+  later = open_tab("/")
+  expect reported_codes(tab) == [low_code] and reported_codes(later) == [low_code]
+  later.click("Dismiss")
+  expect reported_codes(tab) == []
+}
+
+test "dismissing one damaged save doesn't silence the next" {
+  tab = visit_with("oops")
+  expect tab.count(css(".notice")) == 1
+  tab.click("Dismiss")
+  tab.store(:local, "bench", "oops")
+  tab.reload()
+  expect tab.count(css(".notice")) == 1
 }
