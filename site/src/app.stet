@@ -11,6 +11,7 @@ import ./views/build_sheet { BuildSheet }
 import ./views/checks { Checks }
 import ./views/clash
 import ./views/gear_chart { GearChart }
+import ./views/notices { Notices }
 import ./views/sharing
 import ./views/shelf { Catalog }
 import ./views/showroom
@@ -32,6 +33,9 @@ claim never uses Session.step_forward except [run, toolbar.UndoButtons]
 // Nor can a handler save a bench of its own making, for a reload to pick up.
 claim never uses memory.keep except [work.step, work.retrace]
 claim never uses memory.keep_in_tab except [work.step, work.retrace, work.open_link]
+
+// Only its own button takes away the notice of a save that couldn't be opened.
+claim never uses memory.dismiss except [Notices]
 
 const config = site.Config { base: "./" }
 
@@ -65,6 +69,7 @@ view Page() {
         {wording.dollars(sheet.total(workshop.bike))}
       </output>
     </header>
+    <Notices/>
     <main>
       <div class="builder">
         <div class="drawing"><Stage/></div>

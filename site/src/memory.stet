@@ -1,6 +1,8 @@
 // Keeps the bicycle between visits. The address has this tab's bicycle, so that it can be reloaded,
 // bookmarked or sent. The browser's storage has the last one that was worked on, with its locks,
 // and a few that were saved over.
+import json { Json }
+import page
 import router
 import storage
 import widgets/toasts
@@ -9,25 +11,67 @@ import ./rules/bench { Bench }
 import ./rules/code
 import ./rules/earlier
 import ./rules/fit { Bike }
-import ./rules/saves { Saved, bench_in, saved_form }
+import ./rules/saves { Saved, bench_in, saved_form, unopened_code }
 import ./rules/starters { Starter }
 import ./rules/wording
 
-live saved = storage.slot("bench", Saved {})
+const shared_key = "bench"
+const tab_key = "tab-bench"
+
+live saved = storage.slot(shared_key, Saved {})
 
 // The address has no locks, and another tab may save over `saved`. So a reload or a link starts
 // from what's here.
-live saved_in_tab = storage.slot("tab-bench", Saved {}, area: :session)
+live saved_in_tab = storage.slot(tab_key, Saved {}, area: :session)
 
 live replaced = storage.slot("earlier", List<Saved>(), from_text: earlier.read_list)
-
 pub live earlier_bikes = @replaced.value
+
+// The code of each save that couldn't be opened, until its notice is dismissed.
+data Reported { codes: List<Text> = [] }
+Reported is Json
+
+live reported = storage.slot("unopened", Reported {})
+pub live unopened_codes = @reported.value.codes
 
 // The bench as it was last left, or the shop's own on a first visit.
 pub fn last_bench() -> Bench {
-  is_new_visit = router.query("bike") is none
-  own = if is_new_visit { none } else { bench_in(@saved_in_tab.value) }
-  own else bench_in(@saved.value) else Bench(Starter.gravel.bike)
+  own_bench() else bench_in(@saved.value) else Bench(Starter.gravel.bike)
+}
+
+fn own_bench() -> Bench? {
+  if is_new_visit() { none } else { bench_in(@saved_in_tab.value) }
+}
+
+fn is_new_visit() -> Bool { router.query("bike") is none }
+
+// Gives a notice to each save that `last_bench` had to pass over.
+pub fn report_unopened() {
+  if not is_new_visit() { _ = report(:session, tab_key) }
+  if own_bench() is none { _ = report(:local, shared_key) }
+}
+
+// Returns false if the save needs a notice, and the browser refused to keep one.
+fn report(area: page.StorageArea, key: Str) -> Bool {
+  written = unopened_at(area, key) else return true
+  @reported.change(it => if not it.codes.has(written) { it.codes.push(written) })
+  not @reported.has_failed
+}
+
+// A slot doesn't give the text that it couldn't read, which may still have a code in it.
+fn unopened_at(area: page.StorageArea, key: Str) -> Text? {
+  unopened_code(try Storage.get(area, key))
+}
+
+// The save goes with its notice, or the next visit would report it again.
+pub fn dismiss(written: Str) {
+  erase_unopened(:local, shared_key, written)
+  erase_unopened(:session, tab_key, written)
+  @reported.change(it => it.codes.retain(other => other != written))
+}
+
+fn erase_unopened(area: page.StorageArea, key: Str, written: Str) {
+  if unopened_at(area, key) == written { _ = Storage.set(area, key, none) }
 }
 
 // The bicycle that the address names, if any. If its code is damaged, the customer is told.
@@ -61,18 +105,20 @@ pub fn keep(current: Bench, changed_from: Bike?) {
   put_in_address(current.bike)
 }
 
-// Lists the saved bicycle if `next` replaces it. Returns false if the browser refused to, since
-// saving over it would then lose it.
+// Lists the saved bicycle if `next` replaces it, or reports it if it can't be opened. Returns false
+// if the browser refused to keep that, since saving over it would then lose it.
 fn make_way_for(next: Bike, changed_from: Bike?) -> Bool {
   // This tab may not have heard of another's save yet.
   @saved.read_again()
-  last = bench_in(@saved.value) else return true
+  last = bench_in(@saved.value) else return report(:local, shared_key)
   if not earlier.joins(last, next, changed_from) { return true }
 
   @replaced.change(it => it = earlier.with_newest(it, last))
   not @replaced.has_failed
 }
 
-pub fn keep_in_tab(current: Bench) { @saved_in_tab.set(saved_form(current)) }
+pub fn keep_in_tab(current: Bench) {
+  if report(:session, tab_key) { @saved_in_tab.set(saved_form(current)) }
+}
 
 pub fn put_in_address(bike: Bike) { router.replace("?bike={code.encode(bike)}") }

@@ -106,6 +106,12 @@ test "a save that was never tried is reported when it's saved over, in every tab
   expect reported_codes(tab) == []
 }
 
+test "a tab's own save is reported too, if a new visit saves over it" {
+  tab = visit_with(none, in_tab: save_of(low_code))
+  tab.click("Plum")
+  expect reported_codes(tab) == [low_code]
+}
+
 test "dismissing one damaged save doesn't silence the next" {
   tab = visit_with("oops")
   expect tab.count(css(".notice")) == 1

@@ -15,6 +15,8 @@ fn resume() -> Session { Session(memory.last_bench()) }
 
 // A link's bicycle isn't saved over the customer's own until they change it.
 task open_link {
+  // This comes first, since a link can replace the tab's own save.
+  memory.report_unopened()
   if memory.linked_bike() is some(linked) {
     if linked == @session.bench.bike {
       memory.keep_in_tab(@session.bench)

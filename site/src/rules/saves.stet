@@ -28,3 +28,11 @@ pub fn bench_in(form: Saved) -> Bench? {
   bike = code.decode(form.code) catch _ { return none }
   Bench(bike, locked: slots_named(form.locked))
 }
+
+// The code in a save that can't be opened, or "" if it has no code. It's none if the save opens.
+pub fn unopened_code(stored: Str) -> Text? {
+  if json.try_decode<Saved>(stored) is some(form) and bench_in(form) is not none { return none }
+
+  document = json.parse(stored) catch _ { return "" }
+  Text(document.at("code").as_text() else "")
+}
