@@ -80,7 +80,7 @@ view LayerArt(layer: Layer, build: Build, layout: Layout, moved: Motion) {
     :fork => <ForkArt fork={build.fork} layout={layout}/>
     :chainrings => <Chainrings crankset={build.crankset} bracket={bracket} angle={moved.cranks}/>
     :chain => <ChainArt layout={layout} travel={moved.chain}/>
-    :luggage => <LuggageArt extras={build.extras} layout={layout}/>
+    :luggage => <LuggageArt extras={build.extras} handlebar={build.handlebar} layout={layout}/>
     :handlebar => <HandlebarArt handlebar={build.handlebar} layout={layout}/>
     :levers => <LeversArt levers={build.levers} handlebar={build.handlebar} layout={layout}/>
     :derailleur => <DerailleurArt layout={layout}/>

@@ -60,6 +60,12 @@ pub fn lever_clamp(handlebar: Handlebar, layout: Layout) -> Point {
   bar_clamp(handlebar, layout).plus(lever.x, lever.y)
 }
 
+// How far forward a bar with a flat clamp is drawn, with its lever. The swept bar's bend reaches
+// 32 mm past the stem, and the others' levers reach 64 mm past their own clamps.
+pub fn flat_bar_front(handlebar: Handlebar, layout: Layout) -> F64 {
+  max(bar_clamp(handlebar, layout).x + 32.0, lever_clamp(handlebar, layout).x + 64.0)
+}
+
 pub view HandlebarArt(handlebar: Handlebar, layout: Layout) {
   clamp = bar_clamp(handlebar, layout)
   metal: Material = if handlebar == :swept { :silver } else { :carbon }

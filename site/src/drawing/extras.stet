@@ -1,7 +1,8 @@
-import ../catalog/finishing { Extras }
+import ../catalog/finishing { Extras, Handlebar }
 import ../geometry/layout { Layout }
 import ../geometry/point { Point, arc }
 import ../rules/fit
+import ./cockpit
 import ./pen { At, Disc, Fill, Line, Stroke, Tube }
 
 const fender_thickness = 9.0
@@ -20,12 +21,12 @@ view Fender(axle: Point, radius: F64, from: F64, to: F64) {
   <Tube path={arc(axle, radius, from, to)} width={fender_thickness}/>
 }
 
-pub view LuggageArt(extras: Extras, layout: Layout) {
+pub view LuggageArt(extras: Extras, handlebar: Handlebar, layout: Layout) {
   luggage = extras.luggage else return
 
   match luggage {
     :panniers => <Panniers layout={layout}/>
-    :basket => <Basket layout={layout}/>
+    :basket => <Basket handlebar={handlebar} layout={layout}/>
     :frame_bags => <FrameBags layout={layout}/>
   }
 }
@@ -49,8 +50,18 @@ view Panniers(layout: Layout) {
   </At>
 }
 
-view Basket(layout: Layout) {
-  corner = Point(layout.crown.x + 45.0, layout.crown.y - 45.0)
+// The basket moves forward to clear the bar, unless that's a drop bar, whose clash has to show.
+fn basket_corner(handlebar: Handlebar, layout: Layout) -> Point {
+  behind = match handlebar.clamp {
+    :drop => layout.crown.x
+    :flat => max(layout.crown.x, cockpit.flat_bar_front(handlebar, layout))
+  }
+
+  Point(behind + 45.0, layout.crown.y - 45.0)
+}
+
+view Basket(handlebar: Handlebar, layout: Layout) {
+  corner = basket_corner(handlebar, layout)
 
   <Stroke
     path="M{layout.on_fork(-45.0, 20.0)} L{corner.plus(220.0, 0.0)} L{layout.front_axle}"

@@ -74,7 +74,7 @@ view PartArt(slot: Slot, build: Build, layout: Layout) {
         <TireArt tires={build.tires} shape={shape} axle={carrying_axle(build, layout)}/>
       </g>
       <Fenders extras={build.extras} layout={layout}/>
-      <LuggageArt extras={build.extras} layout={layout}/>
+      <LuggageArt extras={build.extras} handlebar={build.handlebar} layout={layout}/>
     }
   }
 }
