@@ -1,4 +1,4 @@
-import test_tabs { css, open_tab, role, wait }
+import test_tabs { BrowserTab, css, open_tab, role, wait }
 import ./catalog/finishing { Paint }
 import ./catalog/parts { Slot }
 import ./helpers { choose, open_at_size, start_from }
@@ -64,4 +64,20 @@ test "the bicycle is in the middle of a wide, low window" {
   (stage, tires) =
     (tab.bounding_box(css(".stage")), tab.bounding_box(css(".stage [data-layer=tires]")))
   expect ((stage.x + stage.width / 2.0) - (tires.x + tires.width / 2.0)).abs() < 2.0
+}
+
+// Whether something that's in view says that this is the fitted part.
+fn shows_as_fitted(tab: BrowserTab, title: Str, window_height: Int) -> Bool {
+  marked = css(".shelf p, .part", showing: "Fitted")
+  shelf = tab.bounding_box(css(".shelf"))
+  bottom = min(shelf.y + shelf.height, F64(window_height))
+  box = tab.bounding_boxes(marked)[0]
+  tab.texts(marked)[0].contains(title) and shelf.y <= box.y and box.y + box.height <= bottom
+}
+
+test "the Pocket rocket's Frame shelf shows its frame without scrolling" {
+  set_time_limit(120s)
+  tab = open_at_size(960, 760)
+  start_from(tab, "Pocket rocket")
+  expect shows_as_fitted(tab, "Wren Mini Velo", 760)
 }
