@@ -1,7 +1,7 @@
 import test_tabs { BrowserTab, css, open_tab, role, wait }
 import ./catalog/finishing { Paint }
 import ./catalog/parts { Slot }
-import ./helpers { choose, open_at_size, start_from }
+import ./helpers { choose, open_at_size, sheet_titles, start_from }
 
 with test_tabs
 
@@ -80,4 +80,24 @@ test "the Pocket rocket's Frame shelf shows its frame without scrolling" {
   tab = open_at_size(960, 760)
   start_from(tab, "Pocket rocket")
   expect shows_as_fitted(tab, "Wren Mini Velo", 760)
+}
+
+test "every shelf shows its fitted part without scrolling, on a phone too" {
+  set_time_limit(180s)
+  (width, height) = each((360, 740), (897, 480), (960, 760))
+  tab = open_at_size(width, height)
+  start_from(tab, "Snow bike")
+  titles = sheet_titles(tab)
+  for row, slot in Slot.all {
+    tab.click(role(:tab, slot.title))
+    expect shows_as_fitted(tab, titles[row], height)
+  }
+}
+
+test "a shelf that was left scrolled shows the next bicycle's fitted part" {
+  set_time_limit(120s)
+  tab = open_at_size(960, 760)
+  tab.scroll_by(css(".shelf"), 0.0, 900.0)
+  start_from(tab, "Road racer")
+  expect shows_as_fitted(tab, "Swift Carbon Racer", 760)
 }
