@@ -148,7 +148,7 @@ fn clash_with_history() -> BrowserTab {
 
 test "a double click on a part doesn't also press the offer that appears under it" {
   set_time_limit(120s)
-  tab = open_at_size(1400, 900)
+  tab = open_at_size(1280, 900)
   choose(tab, "Frame", "Albatross Tourer")
   button = tab.bounding_box("Make 2 swaps")
   tab.click("Never mind")

@@ -43,7 +43,19 @@
   align-items: start;
   justify-content: space-between;
   gap: 0.75rem;
-  margin-bottom: 0.75rem;
+}
+
+.shelf { scroll-padding-top: 2.25rem }
+
+.fitted {
+  position: sticky;
+  top: -0.9rem;
+  z-index: 1;
+  margin: 0 -0.9rem 2px;
+  padding: 0.35rem 0.9rem;
+  background: var(--card);
+  color: var(--primary-text);
+  font-size: 0.9rem;
 }
 
 .shelf h2 { margin: 0; font-size: 1.3rem }
@@ -78,4 +90,5 @@
 
 @media (max-width: 56rem) {
   .catalog, .drawer > :global(*) { overflow: visible }
+  .fitted { position: static }
 }

@@ -40,6 +40,7 @@ view Shelf(slot: Slot) {
       <hgroup><h2>{slot.title}</h2><p class="muted">{slot.about}</p></hgroup>
       <LockButton slot={slot}/>
     </header>
+    <p class="fitted">"Fitted: "<strong>{workshop.bike.part(slot).title()}</strong></p>
     <ul>
       for row, part in slot.parts() key row { <li><PartCard part={part}/></li> }
     </ul>
