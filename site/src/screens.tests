@@ -101,3 +101,12 @@ test "a shelf that was left scrolled shows the next bicycle's fitted part" {
   start_from(tab, "Road racer")
   expect shows_as_fitted(tab, "Swift Carbon Racer", 760)
 }
+
+fn rows_of_checks(tab: BrowserTab) -> Int {
+  Set.of(tab.bounding_boxes(css(".check")).map(box => box.y.to_fixed(0))).size
+}
+
+test "the three checks share a row in a window that's 960 wide" {
+  set_time_limit(120s)
+  expect rows_of_checks(open_at_size(960, 760)) == 1
+}
