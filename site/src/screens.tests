@@ -110,3 +110,15 @@ test "the three checks share a row in a window that's 960 wide" {
   set_time_limit(120s)
   expect rows_of_checks(open_at_size(960, 760)) == 1
 }
+
+test "at any width, the three checks make one row or one column, and hold their words" {
+  set_time_limit(180s)
+  tab = open_at_size(320, 760)
+  var ragged = List<Int>()
+  for width in 320..1320 by 40 {
+    tab.resize(width, 760)
+    if rows_of_checks(tab) == 2 or tab.overflows_horizontally(css(".check")) { ragged.push(width) }
+  }
+
+  expect ragged == []
+}
