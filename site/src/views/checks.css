@@ -1,6 +1,6 @@
 .checks {
   display: grid;
-  grid-template-columns: repeat(auto-fit, minmax(11.5rem, 1fr));
+  grid-template-columns: repeat(3, minmax(0, 1fr));
   gap: 0.75rem;
   margin: 0;
   padding: 0;
@@ -22,3 +22,7 @@ strong { font-size: 1.15rem }
 small { color: var(--muted-foreground); font-size: 0.78rem }
 .gauge { height: 6px; margin-block: 6px; border-radius: 3px; background: var(--border) }
 .gauge div { height: 100%; border-radius: inherit; background: var(--tone); transition: width 0.4s }
+
+@media (max-width: 34rem) {
+  .checks { grid-template-columns: minmax(0, 1fr) }
+}
