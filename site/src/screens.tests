@@ -122,3 +122,11 @@ test "at any width, the three checks make one row or one column, and hold their 
 
   expect ragged == []
 }
+
+// A line of 12 px text is about this tall.
+const readable_height = 13.0
+
+test "the wheelbase can be read on a phone" {
+  set_time_limit(120s)
+  expect open_at_size(360, 740).bounding_box(css(".wheelbase")).height >= readable_height
+}
