@@ -130,3 +130,22 @@ test "the wheelbase can be read on a phone" {
   set_time_limit(120s)
   expect open_at_size(360, 740).bounding_box(css(".wheelbase")).height >= readable_height
 }
+
+test "from a phone to a desk, the wheelbase can be read, and nothing covers it or cuts it off" {
+  set_time_limit(180s)
+  tab = open_tab("/")
+  var unreadable = List<Int>()
+  for (width, height) in [
+    (320, 640), (360, 740), (430, 900), (560, 800), (768, 1024), (897, 740), (960, 760),
+    (1280, 640), (1600, 900),
+  ] {
+    tab.resize(width, height)
+    (label, stage) = (tab.bounding_box(css(".wheelbase")), tab.bounding_box(css(".stage")))
+    neighbors = tab.bounding_boxes(css(".stage button, .stage [data-layer=tires]"))
+    is_whole = label.y + label.height <= stage.y + stage.height
+      and not neighbors.any(box => box.overlaps(label))
+    if label.height < readable_height or not is_whole { unreadable.push(width) }
+  }
+
+  expect unreadable == []
+}
