@@ -1,5 +1,6 @@
 .stage {
   position: relative;
+  container-type: size;
   height: var(--stage-height);
   overflow: hidden;
   background: var(--paper);
