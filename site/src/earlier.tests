@@ -69,6 +69,19 @@ test "the list has the newest five, and each code once with its latest locks" {
   expect tab.is_visible("Plover Gravel in Moss, size Medium") and locked(tab) == ["Frame"]
 }
 
+test "Undo and Redo list a bicycle only if they save over another tab's" {
+  set_time_limit(120s)
+  tab = open_with_own_bike()
+  tab.click("Plum")
+  for key in ["ctrl+z", "ctrl+shift+z"] { tab.press(key) }
+  expect earlier(tab) == []
+
+  open_tab("/").click("Slate")
+  expect earlier(tab) == []
+  tab.press("ctrl+z")
+  expect earlier(tab) == ["Plover Gravel | Slate, size M, 1 lock | $2,985.65"]
+}
+
 test "picking the oldest of a full list brings it back, though the newest pushes it off" {
   set_time_limit(180s)
   tab = open_tab("/")

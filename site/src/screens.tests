@@ -49,6 +49,20 @@ test "no paint, shelf, clash or dialog is wider than the window" {
   expect too_wide == []
 }
 
+test "a notice and a full list of earlier bicycles fit a phone, however long a damaged code is" {
+  set_time_limit(120s)
+  tab = open_at_size(320, 740)
+  damaged = "\{\"code\": \"{"W".repeat(500)}\"}"
+  sound = `{"code": "3323-2344-3242-35H5", "locked": ["frame", "fork"]}`
+  tab.store(:local, "bench", damaged)
+  tab.store(:local, "earlier", "[{damaged}{", {sound}".repeat(4)}]")
+  tab.reload()
+  expect tab.count(css(".notice")) == 1 and not tab.overflows_horizontally(css("html, .notice"))
+  tab.click("Showroom")
+  expect tab.count(css(".earlier li")) == 5
+  expect not tab.overflows_horizontally(css("dialog, .earlier li"))
+}
+
 test "a printout has the sheet, the code and the chart, and not the catalog" {
   set_time_limit(120s)
   tab = open_tab("/")
