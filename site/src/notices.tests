@@ -33,8 +33,14 @@ test "a save that no longer fits gets a notice, which lasts until it's dismissed
 }
 
 test "a save that's unreadable is said to be damaged, with no code" {
-  expect visit_with("oops").texts(css(".notice p"))
-    == ["Your saved bicycle couldn't be opened. It was damaged."]
+  tab = visit_with("oops")
+  notice = tab.texts(css(".notice p"))
+  expect notice == ["Your saved bicycle couldn't be opened. It was damaged."]
+
+  tab.click("Plum")
+  tab.visit("/")
+  expect tab.texts(css(".notice p")) == notice
+  expect tab.is_visible("Plover Gravel in Plum, size Medium")
 }
 
 test "however a save is spoiled, its notice gives the reason and any code" {
