@@ -30,6 +30,7 @@ pub view Wheelbase(layout: Layout) {
     stroke="#6b655a"
     stroke-width="2.5"
   />
+
   // The gap in the line is in ems, so that it grows with the label.
   <g class="label" transform="translate(0 64)">
     <rect x="-5.3em" y="-4" width="10.6em" height="8" fill={ground}/>
