@@ -61,6 +61,14 @@ h2 { font-size: 1.3rem }
     .gear { inset: var(--along) auto auto 0; flex-direction: row; gap: 0.4rem; translate: 0 -50% }
   }
 
+  /* One ring's gears are farther apart, so they still fit across if they have the whole width. */
+  @container (31rem <= width <= 44rem) {
+    .single .rung { grid-template-columns: 1fr }
+    .single .track { height: 3.75rem; margin: 0.25rem 0.85rem 0 }
+    .single .track::before { inset: 0.8rem 0 auto }
+    .single .gear { inset: 0 auto auto var(--along); flex-direction: column; gap: 0.1rem; translate: -50% 0 }
+  }
+
   @container (max-width: 30rem) {
     .engaged { grid-template-columns: 1fr }
   }

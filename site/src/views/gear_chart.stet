@@ -25,7 +25,7 @@ pub view GearChart(bike: Build) {
       </hgroup>
       <Pace/>
     </header>
-    <div class="ladder">
+    <div class="ladder" class.single={bike.crankset.rings.size == 1}>
       for ring in bike.crankset.rings.reversed() { <Rung bike={bike} ring={ring} engaged={gear}/> }
     </div>
     <p class="key muted">
