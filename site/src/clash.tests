@@ -152,9 +152,9 @@ test "a double click on a part doesn't also press the offer that appears under i
   choose(tab, "Frame", "Albatross Tourer")
   button = tab.bounding_box("Make 2 swaps")
   tab.click("Never mind")
-  target = css(".shelf li:nth-child(4) .price")
-  price = tab.bounding_box(target)
-  expect button.y < price.y + price.height / 2.0 < button.y + button.height
+  target = css(".shelf li:nth-child(4) .verdict")
+  verdict = tab.bounding_box(target)
+  expect button.y < verdict.y + verdict.height / 2.0 < button.y + button.height
   tab.double_click(target)
   expect tab.count(css(".clash")) == 1 and total(tab) == "$2,911.10"
 }

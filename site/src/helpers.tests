@@ -61,3 +61,8 @@ pub fn pick_earlier(tab: BrowserTab, row: Int) {
   tab.click("Showroom")
   tab.click(css(".earlier li:nth-child({row + 1}) strong"))
 }
+
+// The texts of whatever matches `selector`, in the offer that has this heading.
+pub fn in_offer(tab: BrowserTab, heading: Str, selector: Str) -> List<Text> {
+  tab.texts(css(".offer[aria-label='{heading}'] {selector}"))
+}

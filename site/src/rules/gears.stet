@@ -43,6 +43,9 @@ pub fn Gear.meters_per_turn(self, build: Build) -> F64 {
   @ratio() * 2.0 * math.pi * F64(build.tires.radius()) / 1000.0
 }
 
+pub fn lowest_meters(build: Build) -> F64 { lowest(build).meters_per_turn(build) }
+pub fn highest_meters(build: Build) -> F64 { highest(build).meters_per_turn(build) }
+
 // `cadence` is in turns of the pedals a minute.
 pub fn Gear.speed(self, build: Build, cadence: Int, unit: SpeedUnit) -> F64 {
   @meters_per_turn(build) * F64(cadence) * 60.0 / unit.meters

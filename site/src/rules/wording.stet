@@ -4,6 +4,7 @@ import ../catalog/standards { Usd }
 import ./build { Build }
 import ./code { CodeError }
 import ./fit { Rule }
+import ./gears
 
 pub fn dollars(amount: Usd) -> Text {
   require amount >= 0.00
@@ -22,6 +23,24 @@ pub fn price_change(change: Usd) -> Text {
 }
 
 pub fn kilograms(grams: Int) -> Text { "{(F64(grams) / 1000.0).to_fixed(2)} kg" }
+
+// A length, with a third decimal if it takes that to tell it from `other`.
+fn meters_beside(length: F64, other: F64) -> Text {
+  "{length.to_fixed(if length.to_fixed(2) == other.to_fixed(2) { 3 } else { 2 })} m"
+}
+
+// The lowest and the highest gear, where they change by as much as a millimeter.
+pub fn gear_changes(before: Build, after: Build) -> List<Text> {
+  ends = [
+    ("Lowest", gears.lowest_meters(before), gears.lowest_meters(after)),
+    ("Highest", gears.highest_meters(before), gears.highest_meters(after)),
+  ]
+
+  ends.filter_map(((end, was, now)) => {
+    (from, to) = (meters_beside(was, now), meters_beside(now, was))
+    if from == to { none } else { "{end} gear: {from} → {to}" }
+  })
+}
 
 // Joins words as in "frame, fork and wheels".
 pub fn listed(words: [Text]) -> Text {

@@ -67,3 +67,18 @@ test "a code whose parts clash is refused with every reason" {
   expect code_problem(:parts_clash(Starter.racer.bike.with_part(:extras(:market))))
     .ends_with("The fork has no eyelets for a fender. A drop bar leaves no room for the basket.")
 }
+
+// By hand, 30 / 34 × π × 0.702 is 1.946, and 46 / 11 × π × 0.702 is 9.223.
+test "a gear is given only if it changes, and to enough places to show that" {
+  bike = Starter.gravel.bike
+  expect gear_changes(bike, bike.with_part(:saddle(:race))) == []
+  expect gear_changes(bike, bike.with_part(:cassette(:eleven_28)))
+    == ["Lowest gear: 1.95 m → 2.36 m"]
+  expect gear_changes(bike, bike.with_part(:cassette(:twelve_30)).with_part(:crankset(:compact)))
+    == ["Lowest gear: 1.95 m → 2.50 m", "Highest gear: 9.22 m → 11.03 m"]
+
+  // 26 / 34 × π × 0.750 is 1.8018, and 32 / 42 × π × 0.750 is 1.7952.
+  low = Build { ..Starter.trail.bike, crankset: :trail_double, cassette: :eleven_34 }
+  lower = Starter.trail.bike.with_part(:cassette(:eleven_42))
+  expect gear_changes(low, lower)[0] == "Lowest gear: 1.802 m → 1.795 m"
+}

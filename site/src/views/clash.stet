@@ -84,11 +84,20 @@ view OfferCard(index: Int, offer: Offer) {
         <Icon name={icons.eye}/>"Preview"
       </button>
     </header>
+    if outcome.frame != workshop.bike.frame {
+      <p class="new-frame">"Replaces your frame with the "<b>{outcome.frame.title}</b>"."</p>
+    }
     <ol>
       for step, swap in swaps key swap.part.slot() {
-        <SwapRow number={step + 1} swap={swap} before={made(swaps[..step], workshop.forced)}/>
+        <SwapRow
+          number={step + 1}
+          swap={swap}
+          before={made(swaps[..step], workshop.forced)}
+          is_different={workshop.offered.first() is some(first) and not first.chain.outcome.has(swap.part)}
+        />
       }
     </ol>
+    for change in wording.gear_changes(workshop.bike, outcome) { <p class="gearing">{change}</p> }
     <footer>
       <p class="sum">
         <strong>{wording.price_change(total - sheet.total(workshop.bike))}</strong>
@@ -107,7 +116,7 @@ fn made(swaps: [Swap], start: Build) -> Build {
   so_far
 }
 
-view SwapRow(number: Int, swap: Swap, before: Build) {
+view SwapRow(number: Int, swap: Swap, before: Build, is_different: Bool) {
   slot = swap.part.slot()
 
   <li class="swap">
@@ -118,6 +127,7 @@ view SwapRow(number: Int, swap: Swap, before: Build) {
         <strong>{swap.part.title()}</strong>
       </p>
       <small class="muted">{wording.clash(swap.reason, before)}</small>
+      if is_different { <span class="different badge primary">"Not in the first offer"</span> }
     </div>
     <button
       class="small ghost icon"
