@@ -22,7 +22,7 @@ h1 :global(svg) { width: 1.2em; height: 1.2em; color: var(--primary-text) }
 main {
   display: grid;
   grid-template-columns: minmax(0, 1fr) clamp(22rem, 31vw, 28rem);
-  grid-template-rows: auto auto 1fr;
+  grid-template-rows: auto auto auto 1fr;
   gap: 0.75rem 1rem;
 }
 
@@ -33,7 +33,7 @@ main {
   position: sticky;
   top: var(--bar-height);
   display: grid;
-  grid-area: 1 / 2 / span 3;
+  grid-area: 1 / 2 / span 4;
   height: calc(100dvh - var(--bar-height) - 1rem);
 }
 

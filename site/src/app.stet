@@ -3,6 +3,7 @@ import site
 import widgets/shortcuts
 import widgets/toasts
 import widgets/tooltips
+import ./customer
 import ./memory
 import ./rules/session { Session }
 import ./rules/sheet
@@ -17,6 +18,7 @@ import ./views/shelf { Catalog }
 import ./views/showroom
 import ./views/stage { Finish, Stage }
 import ./views/toolbar { Toolbar }
+import ./views/your_needs { YourNeeds }
 import ./work
 import ./workshop
 
@@ -33,6 +35,10 @@ claim never uses Session.step_forward except [run, toolbar.UndoButtons]
 // Nor can a handler save a bench of its own making, for a reload to pick up.
 claim never uses memory.keep except [work.step, work.retrace]
 claim never uses memory.keep_in_tab except [work.step, work.retrace, work.open_link]
+
+// Only its own field changes a need, so the Showroom, codes, links and Undo leave the needs alone.
+claim never uses customer.set_budget except [YourNeeds]
+claim never uses customer.set_hills except [YourNeeds]
 
 // Only its own button takes away the notice of a save that couldn't be opened.
 claim never uses memory.dismiss except [Notices]
@@ -74,6 +80,7 @@ view Page() {
       <div class="builder">
         <div class="drawing"><Stage/></div>
         <Finish/>
+        <YourNeeds/>
         <div class="parts"><Catalog/></div>
       </div>
       <div class="results">

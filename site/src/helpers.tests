@@ -66,3 +66,16 @@ pub fn pick_earlier(tab: BrowserTab, row: Int) {
 pub fn in_offer(tab: BrowserTab, heading: Str, selector: Str) -> List<Text> {
   tab.texts(css(".offer[aria-label='{heading}'] {selector}"))
 }
+
+pub fn set_budget(tab: BrowserTab, typed: Str) {
+  tab.type("Budget", typed)
+  tab.press("enter")
+}
+
+pub fn set_needs(tab: BrowserTab, budget: Str, hills: Str) {
+  set_budget(tab, budget)
+  tab.type("Hills", hills)
+}
+
+// How the page says that the bicycle stands against each need that's set.
+pub fn standings(tab: BrowserTab) -> List<Text> { tab.texts(css(".needs .standing")) }

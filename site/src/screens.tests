@@ -1,7 +1,7 @@
 import test_tabs { BrowserTab, css, open_tab, role, wait }
 import ./catalog/finishing { Paint }
 import ./catalog/parts { Slot }
-import ./helpers { choose, open_at_size, sheet_titles, start_from }
+import ./helpers { choose, open_at_size, set_needs, sheet_titles, start_from }
 
 with test_tabs
 
@@ -189,4 +189,15 @@ test "a chart of one ring that lies across has no gears that touch" {
   expect boxes.size == 12 and rows_of_gears(tab) == 1
   expect every at in 1..12 { not boxes[at - 1].overlaps(boxes[at]) }
   expect not tab.overflows_horizontally(css(".gears"))
+}
+
+test "on a phone, the first screen has both needs and the fitted frame" {
+  set_time_limit(120s)
+  tab = open_at_size(360, 740)
+  expect tab.bounding_box(css(".needs")).y < tab.bounding_box(css(".shelf")).y
+  expect shows_as_fitted(tab, "Plover Gravel", 740)
+
+  set_needs(tab, "2600", "Steep")
+  tab.click(role(:tab, "Fork"))
+  expect shows_as_fitted(tab, "Quill Gravel Carbon", 740)
 }

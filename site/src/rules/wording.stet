@@ -5,6 +5,8 @@ import ./build { Build }
 import ./code { CodeError }
 import ./fit { Rule }
 import ./gears
+import ./needs { Need, Needs }
+import ./sheet
 
 pub fn dollars(amount: Usd) -> Text {
   require amount >= 0.00
@@ -40,6 +42,32 @@ pub fn gear_changes(before: Build, after: Build) -> List<Text> {
     (from, to) = (meters_beside(was, now), meters_beside(now, was))
     if from == to { none } else { "{end} gear: {from} → {to}" }
   })
+}
+
+// How `build` stands against a need, in figures. It's none if that need isn't set.
+pub fn standing(need: Need, wanted: Needs, build: Build) -> Text? {
+  match need {
+    :budget => against_budget(sheet.total(build), try wanted.budget)
+    :hills => against_hills(gears.lowest_meters(build), try wanted.hills.max_meters)
+  }
+}
+
+fn against_budget(total: Usd, budget: Usd) -> Text {
+  if total == budget { return "It costs exactly {dollars(budget)}." }
+
+  side = if total > budget { "over" } else { "under" }
+  "It's {dollars((total - budget).abs())} {side} {dollars(budget)}."
+}
+
+fn against_hills(lowest: F64, limit: F64) -> Text {
+  length = if lowest > limit { meters_beside(lowest, limit) } else { "{lowest.to_fixed(2)} m" }
+  "The lowest gear goes {length} a turn, against {limit.to_fixed(2)} m at most."
+}
+
+pub fn budget_problem(kept: Usd?) -> Text {
+  range = "from {dollars(needs.min_budget)} to {dollars(needs.max_budget)}"
+  outcome = if kept is some(it) { "Yours is still {dollars(it)}." } else { "None is set." }
+  "A budget is a sum {range}, written like 2600 or $2,600.50. {outcome}"
 }
 
 // Joins words as in "frame, fork and wheels".

@@ -82,3 +82,9 @@ test "a gear is given only if it changes, and to enough places to show that" {
   lower = Starter.trail.bike.with_part(:cassette(:eleven_42))
   expect gear_changes(low, lower)[0] == "Lowest gear: 1.802 m → 1.795 m"
 }
+
+test "a gear that misses the hills by a hair isn't shown as equal to their limit" {
+  build = Build { ..Starter.trail.bike, crankset: :trail_double, cassette: :eleven_34 }
+  expect standing(:hills, Needs { hills: :steep }, build)
+    == "The lowest gear goes 1.802 m a turn, against 1.80 m at most."
+}

@@ -93,7 +93,9 @@ view OfferCard(index: Int, offer: Offer) {
           number={step + 1}
           swap={swap}
           before={made(swaps[..step], workshop.forced)}
-          is_different={workshop.offered.first() is some(first) and not first.chain.outcome.has(swap.part)}
+          is_different={
+            workshop.offered.first() is some(first) and not first.chain.outcome.has(swap.part)
+          }
         />
       }
     </ol>
@@ -127,7 +129,9 @@ view SwapRow(number: Int, swap: Swap, before: Build, is_different: Bool) {
         <strong>{swap.part.title()}</strong>
       </p>
       <small class="muted">{wording.clash(swap.reason, before)}</small>
-      if is_different { <span class="different badge primary">"Not in the first offer"</span> }
+      if is_different {
+        <span class="different badge primary">"Not in the first offer"</span>
+      }
     </div>
     <button
       class="small ghost icon"

@@ -90,5 +90,5 @@
 
 @media (max-width: 56rem) {
   .catalog, .drawer > :global(*) { overflow: visible }
-  .fitted { position: static }
+  .fitted { position: static; scroll-margin-bottom: 0.5rem }
 }

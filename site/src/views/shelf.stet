@@ -15,7 +15,7 @@ pub view Catalog() {
       aria-label="Kinds of part"
       items={Slot.all}
       selected={workshop.open_slot}
-      on.select={workshop.open_shelf(value)}
+      on.select={open_shelf(value)}
     >
       view label(slot) {
         {slot.title}
@@ -34,13 +34,19 @@ pub view Catalog() {
   </aside>
 }
 
+// On a phone, the figures for the needs can push a shelf's top out of the window.
+fn open_shelf(slot: Slot) {
+  workshop.open_shelf(slot)
+  Window.scroll_into_view("fitted")
+}
+
 view Shelf(slot: Slot) {
   <div class="shelf">
     <header>
       <hgroup><h2>{slot.title}</h2><p class="muted">{slot.about}</p></hgroup>
       <LockButton slot={slot}/>
     </header>
-    <p class="fitted">"Fitted: "<strong>{workshop.bike.part(slot).title()}</strong></p>
+    <p class="fitted" id="fitted">"Fitted: "<strong>{workshop.bike.part(slot).title()}</strong></p>
     <ul>
       for row, part in slot.parts() key row { <li><PartCard part={part}/></li> }
     </ul>

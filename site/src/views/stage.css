@@ -31,6 +31,7 @@
 /* On a phone the buttons would cover the wheels, and a pinch or a double tap zooms anyway. */
 @media (max-width: 34rem) {
   .corner { inset: 0.5rem 0.5rem auto auto }
+  .choice { column-gap: 0.3rem }
   .caption { inset: 0.5rem auto auto 0.7rem }
   .stage :global(button:not(.pedal)) { display: none }
 }

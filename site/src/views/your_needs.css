@@ -1,0 +1,27 @@
+.needs {
+  display: grid;
+  grid-template-columns: 1fr minmax(0, 12rem) 7rem;
+  gap: 0.4rem 0.75rem;
+  align-items: center;
+  padding: 0.6rem 0.9rem 0.75rem;
+}
+
+h2, p { margin: 0 }
+h2 { font-size: 1.3rem }
+form, .hills { display: grid; grid-template-columns: minmax(0, 1fr); gap: 0.1rem; margin: 0 }
+label { font-size: 0.85rem }
+input { min-width: 0 }
+.alert, .standings { grid-column: 1 / -1 }
+.alert { margin-block: 0.2rem; padding: 0.5rem 0.7rem; font-size: 0.85rem }
+.standings { display: grid; gap: 0.25rem }
+.standings:not(:has(p)) { position: absolute }
+
+.standing { --tone: var(--success); display: flex; gap: 0.35rem; font-size: 0.85rem }
+.standing.missed { --tone: var(--destructive) }
+.standing b, .standing :global(svg) { color: var(--tone) }
+.standing :global(svg) { flex: none; margin-top: 0.15rem }
+
+@media (max-width: 34rem) {
+  .needs { grid-template-columns: min-content minmax(0, 1fr) 5.75rem; gap: 0.3rem 0.5rem; padding: 0.35rem 0.6rem 0.55rem }
+  h2 { font-size: 1rem; line-height: 1.15 }
+}

@@ -1,0 +1,78 @@
+// Where the customer sets their needs, and sees how the bicycle stands against them.
+import icons { Icon }
+import ../customer
+import ../rules/build { Build }
+import ../rules/needs { Hills, Need }
+import ../rules/wording
+import ../workshop
+
+pub view YourNeeds() {
+  var typed = written_budget()
+  var is_refused = false
+
+  fn show_budget() {
+    @typed = written_budget()
+    @is_refused = false
+  }
+
+  fn set_budget() {
+    budget = needs.read_budget(@typed) catch _ {
+      @is_refused = true
+      return
+    }
+
+    customer.set_budget(budget)
+    show_budget()
+  }
+
+  // Another tab may set it too.
+  task follow_budget {
+    restart on customer.needs.budget
+
+    show_budget()
+  }
+
+  <section class="needs panel" aria-labelledby="needs-title">
+    <h2 id="needs-title">"Your needs"</h2>
+    <form on.submit={set_budget()}>
+      <label for="budget">"Budget"</label>
+      <div class="input">
+        <input
+          id="budget"
+          inputmode="decimal"
+          placeholder="None"
+          autocomplete="off"
+          aria-invalid={@is_refused}
+          value={edit @typed}
+          on.change={set_budget()}
+        />
+        <button class="small ghost">"Set"</button>
+      </div>
+    </form>
+    <label class="hills">
+      "Hills"
+      <select value={customer.needs.hills} on.change={customer.set_hills(value)}>
+        for hills in Hills.all { <option value={hills.name}>{hills.title}</option> }
+      </select>
+    </label>
+    if @is_refused {
+      <p class="alert danger" role="alert">{wording.budget_problem(customer.needs.budget)}</p>
+    }
+    <div class="standings" aria-live="polite">
+      for need in Need.all { <Standing need={need} build={workshop.bike}/> }
+    </div>
+  </section>
+}
+
+fn written_budget() -> Text { wording.dollars(customer.needs.budget else return "") }
+
+// This draws nothing for a need that isn't set.
+pub view Standing(need: Need, build: Build) {
+  figures = wording.standing(need, customer.needs, build) else return
+  is_met = customer.needs.is_met(need, build)
+
+  <p class="standing" class.missed={not is_met}>
+    <Icon name={if is_met { icons.circle_check } else { icons.circle_alert }}/>
+    <span><b>"{if is_met { "Meets" } else { "Misses" }} your {need.name}."</b>" {figures}"</span>
+  </p>
+}
