@@ -126,3 +126,29 @@ test "a code, a link, Undo and Redo leave the needs alone, and a need forbids no
   tab.visit("/?bike={friends_code}")
   expect needs_in(tab) == ("$2,950.00", "hilly")
 }
+
+// Each part on a shelf that's marked, with the needs that it would miss.
+fn marks_on(tab: BrowserTab, shelf: Str) -> List<Text> {
+  tab.click(role(:tab, shelf))
+  tab.texts(css(".part:has(.breaks) strong, .breaks .badge"))
+}
+
+test "a part that fits is marked for each met need that it would break" {
+  tab = open_tab("/")
+  expect marks_on(tab, "Crankset") == []
+  set_needs(tab, "$2,950", "Hilly")
+  (budget, hills) = ("Would miss your budget", "Would miss your hills")
+  expect marks_on(tab, "Crankset")
+    == ["Meridian Race 53/39", budget, hills, "Meridian Solo 40", hills, "Meridian Solo 52", hills]
+  expect marks_on(tab, "Saddle") == ["Perch Blade", budget, "Perch Leather", budget]
+
+  // The Swift Carbon Racer is far over the budget, but doesn't fit as it is.
+  expect marks_on(tab, "Frame") == []
+
+  // Once the budget is missed, there's no more breaking it.
+  choose(tab, "Saddle", "Perch Leather")
+  expect standings(tab)[0] == "Misses your budget. It's $35.65 over $2,950.00."
+  expect marks_on(tab, "Saddle") == []
+  lock(tab, ["Crankset"])
+  expect marks_on(tab, "Crankset (locked)") == []
+}

@@ -1,6 +1,6 @@
 // What every offer says, with needs or without.
 import test_tabs { BrowserTab, css, open_tab }
-import ./helpers { choose, in_offer, start_from }
+import ./helpers { choose, in_offer, set_budget, start_from }
 
 with test_tabs
 
@@ -48,9 +48,31 @@ test "an offer says at its top if it replaces the frame, by a swap or by the cho
     == ["Replaces your frame with the Albatross Tourer."]
 }
 
-test "the Trail bike's second way to a Plover Gravel marks its fork, tires and crankset" {
+fn misses(tab: BrowserTab, heading: Str) -> List<Text> {
+  in_offer(tab, heading, ":is(.standing, .misses-none)")
+}
+
+test "each of a clash's offers says which needs it misses, and is otherwise as it was" {
   tab = open_tab("/")
   start_from(tab, "Trail bike")
+  counts = tab.texts(css(".verdict"))
   choose(tab, "Frame", "Plover Gravel")
+  swaps = tab.texts(css(".swap"))
+  expect misses(tab, "Closest match") == []
+  tab.click("Never mind")
+
+  tab.type("Hills", "Steep")
+  expect tab.texts(css(".verdict")) == counts and counts[2] == "4 swaps"
+  choose(tab, "Frame", "Plover Gravel")
+  expect tab.texts(css(".swap")) == swaps
+  expect tab.texts(css(".offer .sum small")) == ["$3,996.85 in all", "$3,597.40 in all"]
+  expect in_offer(tab, "Closest match", ".gearing")[0] == "Lowest gear: 1.45 m → 2.13 m"
+  hills = "Misses your hills. The lowest gear goes 2.13 m a turn, against 1.80 m at most."
+  expect misses(tab, "Closest match") == [hills]
+  expect misses(tab, "Costs less") == ["Misses none of your needs."]
   expect marked(tab, "Costs less") == ["Crankset", "Fork", "Tires"]
+
+  set_budget(tab, "$3,200")
+  expect misses(tab, "Closest match") == ["Misses your budget. It's $796.85 over $3,200.00.", hills]
+  expect misses(tab, "Costs less") == ["Misses your budget. It's $397.40 over $3,200.00."]
 }

@@ -46,6 +46,11 @@ pub fn Needs.missed_by(self, build: Build) -> List<Need> {
   Need.all.filter(need => not @is_met(need, build))
 }
 
+// The needs that are met now, and wouldn't be after a change.
+pub fn Needs.broken_by(self, now: Build, changed: Build) -> List<Need> {
+  @missed_by(changed).filter(need => @is_met(need, now))
+}
+
 pub data NotABudget {}
 
 // Reads a sum such as "2600" or "$2,911.09". A blank is no budget.

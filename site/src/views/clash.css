@@ -42,6 +42,7 @@ small { display: block; font-size: 0.78rem; line-height: 1.35 }
 .new-frame { padding: 0.35rem 0.6rem; border-radius: 7px; background: var(--warning-soft); font-size: 0.85rem }
 .gearing { font-size: 0.85rem; font-variant-numeric: tabular-nums }
 .gearing + .gearing { margin-top: -0.45rem }
+.misses-none { color: var(--success); font-size: 0.85rem; font-weight: 600 }
 .different { margin-top: 0.2rem }
 .swap { position: relative; font-size: 0.88rem }
 .swap strong { white-space: nowrap }

@@ -1,13 +1,16 @@
 // What takes a shelf's place when the chosen part doesn't fit.
 import icons { Icon }
 import ../catalog/parts { Part, Slot }
+import ../customer
 import ../rules/build { Build }
 import ../rules/fit
+import ../rules/needs { Needs }
 import ../rules/offers { Merit, Offer }
 import ../rules/sheet
 import ../rules/swaps { Chain, Swap }
 import ../rules/wording
 import ../workshop
+import ./your_needs { Standing }
 
 pub view Clash(part: Part) {
   task come_into_view { Window.scroll_into_view("wanted") }
@@ -100,6 +103,7 @@ view OfferCard(index: Int, offer: Offer) {
       }
     </ol>
     for change in wording.gear_changes(workshop.bike, outcome) { <p class="gearing">{change}</p> }
+    <Misses outcome={outcome}/>
     <footer>
       <p class="sum">
         <strong>{wording.price_change(total - sheet.total(workshop.bike))}</strong>
@@ -110,6 +114,15 @@ view OfferCard(index: Int, offer: Offer) {
       </button>
     </footer>
   </section>
+}
+
+view Misses(outcome: Build) {
+  missed = customer.needs.missed_by(outcome)
+
+  for need in missed { <Standing need={need} build={outcome}/> }
+  if missed.is_empty() and (customer.needs != Needs {}) {
+    <p class="misses-none">"Misses none of your needs."</p>
+  }
 }
 
 fn made(swaps: [Swap], start: Build) -> Build {

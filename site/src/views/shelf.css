@@ -86,6 +86,7 @@
 
 .picture { display: grid; grid-row: span 2; align-self: center; border-radius: 7px; background: var(--paper) }
 .part small { font-size: 0.78rem; line-height: 1.3 }
+.breaks { display: flex; flex-wrap: wrap; grid-column: 2 / -1; gap: 0.25rem; margin-top: 0.15rem }
 .price, .verdict { justify-self: end; font-variant-numeric: tabular-nums }
 
 @media (max-width: 56rem) {

@@ -2,6 +2,7 @@
 import icons { Icon }
 import widgets/tabs
 import ../catalog/parts { Part, Slot }
+import ../customer
 import ../drawing/thumbnail { Thumbnail }
 import ../rules/wording
 import ../workshop
@@ -72,7 +73,22 @@ view PartCard(part: Part) {
     <span class="verdict">
       if is_fitted { <span class="badge primary">"Fitted"</span> } else { <Verdict part={part}/> }
     </span>
+    <Breaks part={part}/>
   </button>
+}
+
+// A part that needs swaps leaves this to its offers.
+view Breaks(part: Part) {
+  changed = workshop.bike.with_part(part)
+  broken = customer.needs.broken_by(workshop.bike, changed)
+
+  if broken.is_empty() or not workshop.bench.allows(changed) { return }
+
+  <span class="breaks">
+    for need in broken {
+      <span class="badge danger">"Would miss your {need.name}"</span>
+    }
+  </span>
 }
 
 view Verdict(part: Part) {
