@@ -72,7 +72,26 @@ pub fn Part.listing(self) -> Listing {
 }
 
 pub fn Part.title(self) -> Text { @listing().title }
-pub fn Part.price(self) -> Usd { @listing().price }
+
+// The search asks for this so often that it can't wait for a listing.
+pub fn Part.price(self) -> Usd {
+  claim result == @listing().price
+
+  match self {
+    :frame(it) => it.price
+    :fork(it) => it.price
+    :wheels(it) => it.price
+    :tires(it) => it.price
+    :brakes(it) => it.price
+    :crankset(it) => it.price
+    :cassette(it) => it.price
+    :derailleur(it) => it.price
+    :levers(it) => it.price
+    :handlebar(it) => it.price
+    :saddle(it) => it.price
+    :extras(it) => it.price
+  }
+}
 
 // Everything that the shop sells for this slot.
 pub fn Slot.parts(self) -> List<Part> {

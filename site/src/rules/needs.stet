@@ -1,6 +1,7 @@
 // What a customer needs of a bicycle: a sum to spend, and hills to climb.
 import json { Json }
 import unicode
+import ../catalog/parts { Slot }
 import ../catalog/standards { Usd }
 import ./build { Build }
 import ./gears
@@ -21,7 +22,11 @@ pub table Hills | title: Str | max_meters: F64? {
 
 pub Hills is Json
 
-pub type Need = budget | hills
+// `slots` are all the parts that the need depends on.
+pub table Need | slots: [Slot] {
+  budget | Slot.all
+  hills | [:crankset, :cassette, :tires]
+}
 
 pub data Needs { budget: Budget? = none, hills: Hills = :any }
 pub Needs is Json
