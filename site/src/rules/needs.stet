@@ -24,8 +24,8 @@ pub Hills is Json
 
 // `slots` are all the parts that the need depends on.
 pub table Need | slots: [Slot] {
-  budget | Slot.all
-  hills | [:crankset, :cassette, :tires]
+  budget       | Slot.all
+  hills        | [:crankset, :cassette, :tires]
 }
 
 pub data Needs { budget: Budget? = none, hills: Hills = :any }

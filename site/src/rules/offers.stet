@@ -2,6 +2,9 @@
 import ../catalog/parts { Slot }
 import ./build { Build }
 import ./fit { is_compatible }
+import ./needs { Needs }
+import ./reasons
+import ./search
 import ./sheet
 import ./swaps { Chain, shortest_chains }
 import ./swaps_spec { distance, is_sound }
@@ -9,7 +12,7 @@ import ./swaps_spec { distance, is_sound }
 // How many more swaps than the fewest an offer may take in order to keep a part.
 const max_detour = 2
 
-pub type Merit = closest | cheapest | keeps(Slot)
+pub type Merit = closest | cheapest | keeps(Slot) | meets_needs
 pub data Offer { merit: Merit, chain: Chain }
 
 // Up to three different ways to mend `build`, of which the first has the fewest swaps.
@@ -31,6 +34,13 @@ pub fn offers_for(build: Build, held: [Slot]) -> List<Offer> {
 
   if another_way(offers, build, held) is some(offer) { offers.push(offer) }
   offers
+}
+
+// The way to mend `build` and meet the needs that leaves it most as it is.
+pub fn offer_for_needs(build: Build, held: [Slot], wanted: Needs) -> Offer? {
+  outcome = try search.nearest(build, held, wanted)
+  swaps = reasons.swaps_toward(outcome, build, wanted)
+  Offer { merit: :meets_needs, chain: Chain { swaps, outcome } }
 }
 
 // Replacing like with like is judged by price. A new frame is a new bicycle, so that comes last.

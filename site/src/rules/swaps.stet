@@ -1,11 +1,12 @@
 // The search for swaps that mend a build. The words that its claims use are in swaps_spec.stet.
 import ../catalog/parts { Part, Slot }
 import ./build { Build }
+import ./faults { Fault }
 import ./fit { Rule, broken_rules, is_compatible }
 import ./swaps_spec { can_reach, is_sound }
 
-// Fit `part`, because `reason` is broken once the swaps before this one have been made.
-pub data Swap { part: Part, reason: Rule }
+// Fit `part`, because the build has the fault `reason` once the swaps before this one are made.
+pub data Swap { part: Part, reason: Fault }
 
 // Swaps in the order that each leads to the next, and the build that they end in.
 pub data Chain { swaps: List<Swap>, outcome: Build }
@@ -103,7 +104,7 @@ fn chains_from_slot(
     }
 
     if not build.has(part) {
-      found.append(chains_from_swap(Swap { part, reason }, build, held, limit))
+      found.append(chains_from_swap(Swap { part, reason: :clash(reason) }, build, held, limit))
     }
   }
 

@@ -7,6 +7,7 @@ import ./fit { Rule }
 import ./gears
 import ./needs { Need, Needs }
 import ./sheet
+import ./swaps { Swap }
 
 pub fn dollars(amount: Usd) -> Text {
   require amount >= 0.00
@@ -74,6 +75,18 @@ pub fn budget_problem(kept: Usd?) -> Text {
 pub fn listed(words: [Text]) -> Text {
   last = words.last() else return ""
   if words.size == 1 { last } else { "{words[..words.size - 1].join(", ")} and {last}" }
+}
+
+// Says why a swap is made, given the build just before it.
+pub fn reason(swap: Swap, before: Build) -> Text {
+  match swap.reason {
+    :clash(rule) => clash(rule, before)
+    :miss(:hills) => "It lowers the lowest gear, for your hills."
+    :miss(:budget) => {
+      saving = before.part(swap.part.slot()).price() - swap.part.price()
+      "It saves {dollars(saving)}, for your budget."
+    }
+  }
 }
 
 // Says why `build` breaks the rule.

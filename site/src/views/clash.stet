@@ -69,6 +69,7 @@ table heading(merit: Merit) -> Text {
   :closest     => "Closest match"
   :cheapest    => "Costs less"
   :keeps(slot) => "Keeps your {slot.name}"
+  :meets_needs => "Meets your needs"
 }
 
 view OfferCard(index: Int, offer: Offer) {
@@ -141,7 +142,7 @@ view SwapRow(number: Int, swap: Swap, before: Build, is_different: Bool) {
         <span class="muted">"{slot.title}: {before.part(slot).title()} → "</span>
         <strong>{swap.part.title()}</strong>
       </p>
-      <small class="muted">{wording.clash(swap.reason, before)}</small>
+      <small class="muted">{wording.reason(swap, before)}</small>
       if is_different {
         <span class="different badge primary">"Not in the first offer"</span>
       }
