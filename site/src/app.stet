@@ -45,19 +45,19 @@ claim never uses memory.dismiss except [Notices]
 
 const config = site.Config { base: "./" }
 
-type Shortcut = undo | redo | close_clash
+type Shortcut = undo | redo | close_offers
 
 const commands = [
   shortcuts.Command { id: Shortcut.undo, label: "Undo", keys: "mod+z" },
   shortcuts.Command { id: Shortcut.redo, label: "Redo", keys: "mod+shift+z" },
-  shortcuts.Command { id: Shortcut.close_clash, label: "Never mind", keys: "escape" },
+  shortcuts.Command { id: Shortcut.close_offers, label: "Never mind", keys: "escape" },
 ]
 
 fn run(shortcut: Shortcut) {
   match shortcut {
     :undo => workshop.step_back()
     :redo => workshop.step_forward()
-    :close_clash => workshop.close_clash()
+    :close_offers => workshop.close_offers()
   }
 }
 

@@ -1,6 +1,7 @@
 // What the customer is looking at, and what each of the page's controls does.
 import ./catalog/finishing { FrameSize, Paint }
 import ./catalog/parts { Part, Slot }
+import ./customer
 import ./rules/build { Build }
 import ./rules/fit { Bike }
 import ./rules/offers { Offer }
@@ -14,14 +15,27 @@ pub var focused_part: Part? = none
 // A part that was chosen but can't go on yet.
 pub var wanted: Part? = none
 
-// Which of its offers is drawn. If none is, the clash itself is drawn.
+// Whether Meet my needs was pressed, and its answer hasn't been put away.
+var has_asked = false
+
+// Which offer is drawn. If none is, the clash itself is drawn.
 pub var preview_index: Int? = none
 
 pub live bench = work.session.bench
 pub live bike = @bench.bike
 
-// These follow the bench, so an offer can't outlive a lock that's put on after it was shown.
-pub live offered: List<Offer> = if @wanted is some(part) { @bench.offers(part) } else { [] }
+pub live misses_a_need = not customer.needs.are_met_by(@bike)
+pub live is_meeting_needs = @has_asked and @misses_a_need
+
+// These follow the bench and the needs, so an offer can't outlive a change to either.
+pub live offered: List<Offer> = if @wanted is some(part) {
+  @bench.offers(part)
+} else if @is_meeting_needs and @bench.offer_to_meet(customer.needs) is some(offer) {
+  [offer]
+} else {
+  []
+}
+
 pub live previewed: Offer? = if @preview_index is some(index) { @offered.get(index) } else { none }
 
 // The bike with the wanted part forced onto it.
@@ -30,14 +44,27 @@ pub live forced: Build = if @wanted is some(part) { @bike.with_part(part) } else
 // What the side view shows.
 pub live shown: Build = @previewed?.chain.outcome else @forced
 
-pub fn open_shelf(slot: Slot) {
+// Once the needs are met, the next one to be missed shouldn't take the shelf away unasked.
+task forget_asking {
+  run while @has_asked and not @misses_a_need
+
+  close_offers()
+}
+
+pub fn meet_needs() {
   close_clash()
+  @has_asked = true
+  @focused_part = none
+}
+
+pub fn open_shelf(slot: Slot) {
+  close_offers()
   @open_slot = slot
   @focused_part = none
 }
 
 pub fn choose(part: Part) {
-  close_clash()
+  close_offers()
   if not work.change_to(@bike.with_part(part)) { @wanted = part }
 }
 
@@ -46,10 +73,16 @@ pub fn note_focus(part: Part?) { @focused_part = part }
 pub fn preview(index: Int?) { @preview_index = index }
 
 pub fn accept(offer: Offer) {
-  if work.change_to(offer.chain.outcome) { close_clash() }
+  if work.change_to(offer.chain.outcome) { close_offers() }
 }
 
-pub fn close_clash() {
+pub fn close_offers() {
+  close_clash()
+  @has_asked = false
+}
+
+// A clash doesn't outlast the bicycle that it was with, but the offer for the needs follows it.
+fn close_clash() {
   @wanted = none
   @preview_index = none
 }

@@ -2,7 +2,8 @@
 import ../catalog/parts { Part, Slot }
 import ./build { Build }
 import ./fit { Bike, is_compatible }
-import ./offers { Offer, offers_for }
+import ./needs { Needs }
+import ./offers { Offer, offer_for_needs, offers_for }
 import ./swaps { shortest_chains }
 import ./swaps_spec { distance, lists_its_changes }
 
@@ -66,6 +67,11 @@ pub fn Bench.offers(self, part: Part) -> List<Offer> {
 
   held = @held_for(part) else return []
   offers_for(@bike.with_part(part), held)
+}
+
+// The swaps that would meet the needs, or none if no bicycle does and keeps the locks.
+pub fn Bench.offer_to_meet(self, wanted: Needs) -> Offer? {
+  offer_for_needs(@bike, @locked, wanted)
 }
 
 // How many swaps `part` would need, or none if the locks rule it out.

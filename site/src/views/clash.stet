@@ -1,4 +1,4 @@
-// What takes a shelf's place when the chosen part doesn't fit.
+// What takes a shelf's place: the offers for a part that doesn't fit, or for the needs.
 import icons { Icon }
 import ../catalog/parts { Part, Slot }
 import ../customer
@@ -27,7 +27,7 @@ pub view Clash(part: Part) {
   >
     <header>
       <h2 id="wanted"><small class="muted">"What it takes to fit "</small>{part.title()}</h2>
-      <button class="small" on.click={workshop.close_clash()}>"Never mind"</button>
+      <button class="small" on.click={workshop.close_offers()}>"Never mind"</button>
     </header>
     <Problems/>
     if workshop.offered.is_empty() { <LocksInTheWay part={part}/> }
@@ -63,6 +63,47 @@ view LocksInTheWay(part: Part) {
 fn unlock_for(part: Part, slots: [Slot]) {
   workshop.unlock(slots)
   workshop.choose(part)
+}
+
+pub view NeedsOffer() {
+  <div
+    class="clash"
+    id="needs-offer"
+    tabindex="-1"
+    role="group"
+    aria-labelledby="needs-offer-title"
+    on.keydown.escape={Window.focus("needs")}
+  >
+    <header>
+      <h2 id="needs-offer-title">
+        <small class="muted">"What it takes to meet "</small>"Your needs"
+      </h2>
+      <button class="small" on.click={leave_needs_offer()}>"Never mind"</button>
+    </header>
+    if workshop.offered.first() is some(offer) {
+      <OfferCard index={0} offer={offer}/>
+    } else {
+      <NoBicycle/>
+    }
+  </div>
+}
+
+fn leave_needs_offer() {
+  workshop.close_offers()
+  Window.focus("needs")
+}
+
+view NoBicycle() {
+  <div class="blocked"><p>"No bicycle meets your needs{and_locks()}."</p></div>
+}
+
+fn and_locks() -> Str {
+  if workshop.bench.locked.is_empty() { "" } else { " and keeps everything you've locked" }
+}
+
+fn accept(offer: Offer) {
+  if workshop.is_meeting_needs { Window.focus("needs") }
+  workshop.accept(offer)
 }
 
 table heading(merit: Merit) -> Text {
@@ -110,7 +151,7 @@ view OfferCard(index: Int, offer: Offer) {
         <strong>{wording.price_change(total - sheet.total(workshop.bike))}</strong>
         <small class="muted">"{wording.dollars(total)} in all"</small>
       </p>
-      <button class.primary={index == 0} on.click={workshop.accept(offer)}>
+      <button class.primary={index == 0} on.click={accept(offer)}>
         "Make {swaps.size.with_noun("swap", "swaps")}"
       </button>
     </footer>

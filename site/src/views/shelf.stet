@@ -6,7 +6,7 @@ import ../customer
 import ../drawing/thumbnail { Thumbnail }
 import ../rules/wording
 import ../workshop
-import ./clash { Clash }
+import ./clash { Clash, NeedsOffer }
 
 pub view Catalog() {
   <aside class="catalog panel" aria-label="Catalog">
@@ -14,11 +14,12 @@ pub view Catalog() {
       id="slots"
       class="slots"
       aria-label="Kinds of part"
-      items={Slot.all}
-      selected={workshop.open_slot}
-      on.select={open_shelf(value)}
+      items={Slot.all.map(slot => some(slot))}
+      selected={if workshop.is_meeting_needs { none } else { some(workshop.open_slot) }}
+      on.select={if value is some(slot) { open_shelf(slot) }}
     >
-      view label(slot) {
+      view label(item) {
+        slot = item else return
         {slot.title}
         if workshop.bench.is_locked(slot) {
           <Icon name={icons.lock}/><span class="sr-only">" (locked)"</span>
@@ -28,6 +29,8 @@ pub view Catalog() {
     <tabs.Panel id="slots" class="drawer">
       if workshop.wanted is some(part) {
         <Clash part={part}/>
+      } else if workshop.is_meeting_needs {
+        <NeedsOffer/>
       } else {
         <Shelf key={workshop.open_slot} slot={workshop.open_slot}/>
       }

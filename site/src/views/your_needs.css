@@ -3,6 +3,7 @@
   grid-template-columns: 1fr minmax(0, 12rem) 7rem;
   gap: 0.4rem 0.75rem;
   align-items: center;
+  outline: none;
   padding: 0.6rem 0.9rem 0.75rem;
 }
 
@@ -13,6 +14,7 @@ label { font-size: 0.85rem }
 input { min-width: 0 }
 .alert, .standings { grid-column: 1 / -1 }
 .alert { margin-block: 0.2rem; padding: 0.5rem 0.7rem; font-size: 0.85rem }
+.meet { grid-column: 1 / -1 }
 .standings { display: grid; gap: 0.25rem }
 .standings:not(:has(p)) { position: absolute }
 

@@ -32,7 +32,7 @@ pub view YourNeeds() {
     show_budget()
   }
 
-  <section class="needs panel" aria-labelledby="needs-title">
+  <section class="needs panel" id="needs" tabindex="-1" aria-labelledby="needs-title">
     <h2 id="needs-title">"Your needs"</h2>
     <form on.submit={set_budget()}>
       <label for="budget">"Budget"</label>
@@ -61,7 +61,16 @@ pub view YourNeeds() {
     <div class="standings" aria-live="polite">
       for need in Need.all { <Standing need={need} build={workshop.bike}/> }
     </div>
+    if workshop.misses_a_need {
+      <button class="meet primary" on.click={meet_needs()}>"Meet my needs"</button>
+    }
   </section>
+}
+
+fn meet_needs() {
+  workshop.meet_needs()
+  Window.focus("needs-offer")
+  Window.scroll_into_view("needs-offer-title")
 }
 
 fn written_budget() -> Text { wording.dollars(customer.needs.budget else return "") }
