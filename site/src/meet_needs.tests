@@ -1,6 +1,6 @@
 // Meet my needs, and the offer that it makes.
 import test_tabs { BrowserTab, css, open_tab, role }
-import ./helpers { choose, locked, set_budget, set_needs, shown_code, standings }
+import ./helpers { choose, lock, locked, set_budget, set_needs, shown_code, standings }
 import ./helpers { start_from, total }
 
 with test_tabs
@@ -128,4 +128,44 @@ test "Meet my needs takes a clash's place, and is about the bicycle that's fitte
 
   // The keyboard can still reach the shelves.
   expect tab.count(css("[role=tab][tabindex='0']")) == 1
+}
+
+fn advice_in(tab: BrowserTab) -> List<Text> { tab.texts(css(".blocked > *")) }
+
+const nothing_with_locks = "No bicycle meets your needs and keeps everything you've locked."
+
+test "with no offer, the page gives the least budget and the lock to lift" {
+  tab = ask("Road racer", "$4,800")
+  lock(tab, ["Frame", "Wheels"])
+  set_budget(tab, "$4,000")
+  tab.click("Meet my needs")
+  expect tab.count(css(".offer")) == 0
+  expect advice_in(tab) == [
+    nothing_with_locks,
+    "The least budget that would do with these locks is $4,538.87.",
+    "Unlock the wheels",
+  ]
+
+  tab.click("Unlock the wheels")
+  expect locked(tab) == ["Frame"] and offer_in(tab).1 == "$3,986.88 in all"
+  take_offer(tab)
+  expect shown_code(tab) == "2254-5256-4222-32MZ" and locked(tab) == ["Frame"]
+}
+
+test "if no budget would do there's a lock to lift, and failing that a budget with no locks" {
+  tab = open_tab("/")
+  start_from(tab, "Road racer")
+  lock(tab, ["Crankset", "Cassette"])
+  tab.type("Hills", "Hilly")
+  tab.click("Meet my needs")
+  expect advice_in(tab) == [nothing_with_locks, "Unlock the cassette"]
+
+  set_needs(tab, "$1,000", "Steep")
+  expect advice_in(tab)
+    == [nothing_with_locks, "With no locks, the least budget that would do is $1,327.88."]
+}
+
+test "with no locks, the page doesn't speak of any" {
+  expect advice_in(ask("Road racer", "1327.87", hills: "Steep"))
+    == ["No bicycle meets your needs.", "The least budget that would do is $1,327.88."]
 }

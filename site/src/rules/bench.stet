@@ -115,30 +115,27 @@ pub fn Bench.locks_against(self, part: Part) -> List<Slot> {
     can_admit(@bike, @locked.filter(slot => not result.has(slot)), part)
   }
 
-  var trial = Bench(@bike), in_the_way = List<Slot>()
-
-  // The locks are put back one by one, from the frame down, so that the lesser parts give way.
-  in_order = Slot.all.filter(it => @is_locked(it))
-  for at, slot in in_order {
-    // A lock only stays on if the part can still get in.
-    invariant if can_admit(@bike, [], part) { can_admit(@bike, trial.locked, part) }
-    invariant every tried in in_order[..at] { trial.locked.has(tried) or in_the_way.has(tried) }
-
-    spec before = trial.locked
-    trial.set_locked(slot, true)
-    if trial.fewest_swaps(part) is none {
-      trial.set_locked(slot, false)
-      in_the_way.push(slot)
-      proof fewer_locks_admit(@bike, before, trial.locked, part)
-    }
-  }
-
+  blamed = @locks_in_the_way(locked => Bench(@bike, locked: locked).fewest_swaps(part) is not none)
   proof fewer_locks_admit(
     @bike,
-    trial.locked,
-    @locked.filter(slot => not in_the_way.has(slot)),
+    Slot.all.filter(slot => @locked.has(slot) and not blamed.has(slot)),
+    @locked.filter(slot => not blamed.has(slot)),
     part,
   )
+  blamed
+}
+
+// The locks to lift so that the rest would do, provided that having none at all would.
+pub fn Bench.locks_in_the_way(self, would_do: pure fn([Slot]) -> Bool) -> List<Slot> {
+  var kept = List<Slot>(), in_the_way = List<Slot>()
+
+  // The locks are put back one by one, from the frame down, so that the lesser parts give way.
+  for slot in Slot.all {
+    if not @is_locked(slot) { continue }
+    tried: List<Slot> = copy kept + [slot]
+    if would_do(tried) { kept = tried } else { in_the_way.push(slot) }
+  }
+
   in_the_way
 }
 

@@ -2,6 +2,7 @@
 import icons { Icon }
 import ../catalog/parts { Part, Slot }
 import ../customer
+import ../rules/advice { Advice, advice_for }
 import ../rules/build { Build }
 import ../rules/fit
 import ../rules/needs { Needs }
@@ -51,14 +52,15 @@ view Problems() {
 
 view LocksInTheWay(part: Part) {
   slots = workshop.bench.locks_against(part)
-  names = wording.listed(slots.map(slot => Text(slot.name)))
 
   <div class="blocked">
     <Icon name={icons.lock}/>
     <p>"There's no way to fit it that keeps everything you've locked."</p>
-    <button on.click={unlock_for(part, slots)}>"Unlock the {names}"</button>
+    <button on.click={unlock_for(part, slots)}>"Unlock the {names_of(slots)}"</button>
   </div>
 }
+
+fn names_of(slots: [Slot]) -> Text { wording.listed(slots.map(slot => Text(slot.name))) }
 
 fn unlock_for(part: Part, slots: [Slot]) {
   workshop.unlock(slots)
@@ -94,7 +96,29 @@ fn leave_needs_offer() {
 }
 
 view NoBicycle() {
-  <div class="blocked"><p>"No bicycle meets your needs{and_locks()}."</p></div>
+  Advice { least_budget, locks_to_lift, least_unlocked } =
+    advice_for(workshop.bench, customer.needs)
+  with_locks = if workshop.bench.locked.is_empty() { "" } else { " with these locks" }
+
+  <div class="blocked">
+    <p><strong>"No bicycle meets your needs{and_locks()}."</strong></p>
+    if least_budget is some(least) {
+      <p>"The least budget that would do{with_locks} is "<b>{wording.dollars(least)}</b>"."</p>
+    }
+    if least_unlocked is some(least) {
+      <p>"With no locks, the least budget that would do is "<b>{wording.dollars(least)}</b>"."</p>
+    }
+    if not locks_to_lift.is_empty() {
+      <button on.click={unlock_for_needs(locks_to_lift)}>
+        "Unlock the {names_of(locks_to_lift)}"
+      </button>
+    }
+  </div>
+}
+
+fn unlock_for_needs(slots: [Slot]) {
+  workshop.unlock(slots)
+  Window.focus("needs-offer")
 }
 
 fn and_locks() -> Str {
