@@ -1,6 +1,6 @@
 // What every offer says, with needs or without.
 import test_tabs { BrowserTab, css, open_tab }
-import ./helpers { choose, in_offer, set_budget, start_from }
+import ./helpers { choose, in_offer, lock, set_budget, set_needs, shown_code, start_from, total }
 
 with test_tabs
 
@@ -75,4 +75,41 @@ test "each of a clash's offers says which needs it misses, and is otherwise as i
   set_budget(tab, "$3,200")
   expect misses(tab, "Closest match") == ["Misses your budget. It's $796.85 over $3,200.00.", hills]
   expect misses(tab, "Costs less") == ["Misses your budget. It's $397.40 over $3,200.00."]
+}
+
+fn plover_for_trail_bike(budget: Str, locks: [Text] = []) -> BrowserTab {
+  tab = open_tab("/")
+  start_from(tab, "Trail bike")
+  lock(tab, locks)
+  set_needs(tab, budget, "Steep")
+  choose(tab, "Frame", "Plover Gravel")
+  tab
+}
+
+test "if no offer meets every need, a last one does" {
+  tab = plover_for_trail_bike("")
+  expect tab.texts(css(".offer h3")) == ["Closest match", "Costs less"]
+
+  set_budget(tab, "$3,200")
+  expect tab.texts(css(".offer h3")) == ["Closest match", "Costs less", "Meets your needs"]
+  expect in_offer(tab, "Meets your needs", ".sum small") == ["$3,187.84 in all"]
+  expect misses(tab, "Meets your needs") == ["Misses none of your needs."]
+  expect tab.count(css(".no-way")) == 0
+  tab.click("Make 5 swaps")
+  expect shown_code(tab) == "4556-66A9-A532-33M5"
+}
+
+test "if no way of fitting a part meets the needs, the page says so, and still offers the others" {
+  tab = plover_for_trail_bike("$2,000")
+  expect tab.texts(css(".no-way")) == ["No way of fitting it meets your needs."]
+  expect tab.texts(css(".offer h3")) == ["Closest match", "Costs less"]
+  (heading, sum) = each(("Closest match", "$3,996.85"), ("Costs less", "$3,597.40"))
+  tab.click(css(".offer[aria-label='{heading}'] footer button"))
+  expect total(tab) == sum
+}
+
+test "it isn't said of every way if it may only be true of those that keep the locks" {
+  tab = plover_for_trail_bike("$2,500", locks: ["Brakes", "Cassette"])
+  expect tab.texts(css(".no-way"))
+    == ["No way of fitting it meets your needs and keeps everything you've locked."]
 }

@@ -201,3 +201,24 @@ test "on a phone, the first screen has both needs and the fitted frame" {
   tab.click(role(:tab, "Fork"))
   expect shows_as_fitted(tab, "Quill Gravel Carbon", 740)
 }
+
+test "the needs, their marks and their offers fit a phone, and the offer opens in view" {
+  set_time_limit(180s)
+  tab = open_at_size(each(320, 360, 897), 740)
+  boxes = css("html, .needs, .drawer > *, .offer, .blocked")
+  set_needs(tab, "$99,999.99", "Hilly")
+  expect not tab.overflows_horizontally(css("#budget"))
+  set_needs(tab, "2950", "Hilly")
+  tab.click(role(:tab, "Crankset"))
+  expect tab.count(css(".breaks")) == 3 and not tab.overflows_horizontally(boxes)
+
+  set_needs(tab, "2272.37", "Steep")
+  tab.click("Meet my needs")
+  wait(1s)
+  (stage, heading) = (tab.bounding_box(css(".stage")), tab.bounding_box(css(".offer h3")))
+  expect 0.0 <= heading.y < 600.0 and not heading.overlaps(stage)
+  expect not tab.overflows_horizontally(boxes)
+
+  choose(tab, "Frame", "Shrike Hardtail")
+  expect tab.count(css(".different")) > 0 and not tab.overflows_horizontally(boxes)
+}

@@ -29,7 +29,7 @@ pub live is_meeting_needs = @has_asked and @misses_a_need
 
 // These follow the bench and the needs, so an offer can't outlive a change to either.
 pub live offered: List<Offer> = if @wanted is some(part) {
-  @bench.offers(part)
+  @bench.offers_with_needs(part, customer.needs)
 } else if @is_meeting_needs and @bench.offer_to_meet(customer.needs) is some(offer) {
   [offer]
 } else {

@@ -69,6 +69,16 @@ pub fn Bench.offers(self, part: Part) -> List<Offer> {
   offers_for(@bike.with_part(part), held)
 }
 
+// The offers for `part`. If none of them meets the needs, one that does comes last, if any can.
+pub fn Bench.offers_with_needs(self, part: Part, wanted: Needs) -> List<Offer> {
+  usual = @offers(part)
+  if usual.is_empty() or usual.any(offer => wanted.are_met_by(offer.chain.outcome)) { return usual }
+
+  held = @held_for(part) else return usual
+  last = offer_for_needs(@bike.with_part(part), held, wanted) else return usual
+  usual + [last]
+}
+
 // The swaps that would meet the needs, or none if no bicycle does and keeps the locks.
 pub fn Bench.offer_to_meet(self, wanted: Needs) -> Offer? {
   offer_for_needs(@bike, @locked, wanted)

@@ -39,7 +39,7 @@ small { display: block; font-size: 0.78rem; line-height: 1.35 }
 
 .offer.previewed { border-color: var(--primary); box-shadow: 0 0 0 1px var(--primary) }
 .offer footer { padding-top: 0.6rem; border-top: 1px dashed var(--border) }
-.new-frame { padding: 0.35rem 0.6rem; border-radius: 7px; background: var(--warning-soft); font-size: 0.85rem }
+.new-frame, .no-way { padding: 0.35rem 0.6rem; border-radius: 7px; background: var(--warning-soft); font-size: 0.85rem }
 .gearing { font-size: 0.85rem; font-variant-numeric: tabular-nums }
 .gearing + .gearing { margin-top: -0.45rem }
 .misses-none { color: var(--success); font-size: 0.85rem; font-weight: 600 }

@@ -31,7 +31,11 @@ pub view Clash(part: Part) {
       <button class="small" on.click={workshop.close_offers()}>"Never mind"</button>
     </header>
     <Problems/>
-    if workshop.offered.is_empty() { <LocksInTheWay part={part}/> }
+    if workshop.offered.is_empty() {
+      <LocksInTheWay part={part}/>
+    } else if not workshop.offered.any(offer => customer.needs.are_met_by(offer.chain.outcome)) {
+      <p class="no-way">"No way of fitting it meets your needs{and_locks()}."</p>
+    }
     for index, offer in workshop.offered key index { <OfferCard index={index} offer={offer}/> }
   </div>
 }

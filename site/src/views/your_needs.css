@@ -1,6 +1,6 @@
 .needs {
   display: grid;
-  grid-template-columns: 1fr minmax(0, 12rem) 7rem;
+  grid-template-columns: 1fr minmax(0, 12rem) 8.5rem;
   gap: 0.4rem 0.75rem;
   align-items: center;
   outline: none;
@@ -14,7 +14,8 @@ label { font-size: 0.85rem }
 input { min-width: 0 }
 .alert, .standings { grid-column: 1 / -1 }
 .alert { margin-block: 0.2rem; padding: 0.5rem 0.7rem; font-size: 0.85rem }
-.meet { grid-column: 1 / -1 }
+.standings:has(+ .meet) { grid-column: 1 / -2 }
+.meet { padding-inline: 0.5rem }
 .standings { display: grid; gap: 0.25rem }
 .standings:not(:has(p)) { position: absolute }
 
@@ -26,4 +27,11 @@ input { min-width: 0 }
 @media (max-width: 34rem) {
   .needs { grid-template-columns: min-content minmax(0, 1fr) 5.75rem; gap: 0.3rem 0.5rem; padding: 0.35rem 0.6rem 0.55rem }
   h2 { font-size: 1rem; line-height: 1.15 }
+  .standings:has(+ .meet), .meet { grid-column: 1 / -1 }
+}
+
+/* Beside the heading, the largest budget would be cut off. */
+@media (max-width: 22rem) {
+  .needs { grid-template-columns: minmax(0, 1fr) 5.75rem }
+  h2 { grid-column: 1 / -1 }
 }
