@@ -24,8 +24,8 @@ test "following the advice brings an offer, and doing any less doesn't" (
   expect (least_unlocked is none) == (least_budget is not none or not locks_to_lift.is_empty())
   expect (least_budget is none) == (bench.offer_to_meet(Needs { hills }) is none)
   expect locks_to_lift.is_empty() == (Bench(bench.bike).offer_to_meet(wanted) is none)
-  if least_budget is some(least) { expect is_least(least, bench, hills) }
-  if least_unlocked is some(least) { expect is_least(least, Bench(bench.bike), hills) }
+  if least_budget is some(least) { expect is_just_enough(least, bench, hills) }
+  if least_unlocked is some(least) { expect is_just_enough(least, Bench(bench.bike), hills) }
   if locks_to_lift.is_empty() { return }
 
   left = locked.filter(slot => not locks_to_lift.has(slot))
@@ -37,7 +37,7 @@ test "following the advice brings an offer, and doing any less doesn't" (
 
 fn budget_of(cents: Int) -> Budget { Budget.of(Usd.units(cents)) else panic("it's out of range") }
 
-fn is_least(least: Usd, bench: Bench, hills: Hills) -> Bool {
+fn is_just_enough(least: Usd, bench: Bench, hills: Hills) -> Bool {
   bench.offer_to_meet(Needs { budget: budget_of(least.units), hills }) is not none
     and bench.offer_to_meet(Needs { budget: budget_of(least.units - 1), hills }) is none
 }

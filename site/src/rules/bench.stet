@@ -4,6 +4,7 @@ import ./build { Build }
 import ./fit { Bike, is_compatible }
 import ./needs { Needs }
 import ./offers { Offer, offer_for_needs, offers_for }
+import ./search_spec { remoteness }
 import ./swaps { shortest_chains }
 import ./swaps_spec { distance, lists_its_changes }
 
@@ -71,6 +72,27 @@ pub fn Bench.offers(self, part: Part) -> List<Offer> {
 
 // The offers for `part`. If none of them meets the needs, one that does comes last, if any can.
 pub fn Bench.offers_with_needs(self, part: Part, wanted: Needs) -> List<Offer> {
+  spec forced = @bike.with_part(part)
+  spec count = @offers(part).size
+  claim count <= result.size <= count + 1 and result[..count] == @offers(part)
+  claim every offer in result {
+    @allows(offer.chain.outcome)
+      and offer.chain.outcome.has(part)
+      and lists_its_changes(offer.chain, forced)
+  }
+
+  claim every offer in result[count..] { wanted.are_met_by(offer.chain.outcome) }
+
+  // If no offer meets the needs, then no bicycle does that has the part and keeps the locks.
+  claim every goal: Build {
+    if @allows(goal) and goal.has(part) and wanted.are_met_by(goal) {
+      any offer in result { wanted.are_met_by(offer.chain.outcome) }
+        and every last in result[count..] {
+          remoteness(last.chain.outcome, forced) <= remoteness(goal, forced)
+        }
+    }
+  }
+
   usual = @offers(part)
   if usual.is_empty() or usual.any(offer => wanted.are_met_by(offer.chain.outcome)) { return usual }
 
@@ -81,6 +103,18 @@ pub fn Bench.offers_with_needs(self, part: Part, wanted: Needs) -> List<Offer> {
 
 // The swaps that would meet the needs, or none if no bicycle does and keeps the locks.
 pub fn Bench.offer_to_meet(self, wanted: Needs) -> Offer? {
+  claim if result is some(offer) {
+    @allows(offer.chain.outcome)
+      and wanted.are_met_by(offer.chain.outcome)
+      and lists_its_changes(offer.chain, @bike)
+  }
+
+  claim every goal: Build {
+    if @allows(goal) and wanted.are_met_by(goal) {
+      result is some(offer) and remoteness(offer.chain.outcome, @bike) <= remoteness(goal, @bike)
+    }
+  }
+
   offer_for_needs(@bike, @locked, wanted)
 }
 
@@ -125,28 +159,41 @@ pub fn Bench.locks_against(self, part: Part) -> List<Slot> {
     can_admit(@bike, @locked.filter(slot => not result.has(slot)), part)
   }
 
-  blamed = @locks_in_the_way(locked => Bench(@bike, locked: locked).fewest_swaps(part) is not none)
-  proof fewer_locks_admit(
-    @bike,
-    Slot.all.filter(slot => @locked.has(slot) and not blamed.has(slot)),
-    @locked.filter(slot => not blamed.has(slot)),
-    part,
-  )
+  kept = @locks_that_can_stay(locked => admits(@bike, locked, part))
+  blamed = @locks_besides(kept)
+  prove if admits(@bike, [], part) { admits(@bike, kept, part) }
+  proof fewer_locks_admit(@bike, kept, @locked.filter(slot => not blamed.has(slot)), part)
   blamed
 }
 
-// The locks to lift so that the rest would do, provided that having none at all would.
-pub fn Bench.locks_in_the_way(self, would_do: pure fn([Slot]) -> Bool) -> List<Slot> {
-  var kept = List<Slot>(), in_the_way = List<Slot>()
+fn admits(bike: Bike, locked: [Slot], part: Part) -> Bool {
+  claim result == can_admit(bike, locked, part)
 
-  // The locks are put back one by one, from the frame down, so that the lesser parts give way.
+  Bench(bike, locked: locked).fewest_swaps(part) is not none
+}
+
+// The locks are put back one by one, from the frame down, so that the lesser parts give way. Each
+// stays on only if it and those before it would still do.
+pub fn Bench.locks_that_can_stay(self, would_do: pure fn([Slot]) -> Bool) -> List<Slot> {
+  claim if would_do([]) { would_do(result) }
+
+  var kept = List<Slot>()
   for slot in Slot.all {
-    if not @is_locked(slot) { continue }
+    invariant if would_do([]) { would_do(kept) }
+
     tried: List<Slot> = copy kept + [slot]
-    if would_do(tried) { kept = tried } else { in_the_way.push(slot) }
+    if @is_locked(slot) and would_do(tried) { kept = tried }
   }
 
-  in_the_way
+  kept
+}
+
+pub fn Bench.locks_besides(self, kept: [Slot]) -> List<Slot> {
+  claim every slot: Slot {
+    result.has(slot) == (@locked.has(slot) and not kept.has(slot))
+  }
+
+  Slot.all.filter(slot => @is_locked(slot) and not kept.has(slot))
 }
 
 proof fn fewer_locks_admit(bike: Build, more: [Slot], fewer: [Slot], part: Part) {

@@ -3,6 +3,7 @@ import ../catalog/parts { Slot }
 import ./build { Build }
 import ./fit { Rule, broken_rules, is_compatible }
 import ./needs { Need, Needs }
+import ./swaps_spec
 
 pub type Fault = clash(Rule) | miss(Need)
 
@@ -27,4 +28,11 @@ pub fn faults_in(build: Build, wanted: Needs) -> List<Fault> {
 
   broken_rules(build).map(rule => Fault.clash(rule))
     + wanted.missed_by(build).map(need => Fault.miss(need))
+}
+
+pub proof fn stays_faulty(fault: Fault, build: Build, goal: Build, wanted: Needs) {
+  require fault.is_in(build, wanted) and goal.agrees_with(build, fault.slots())
+  claim not (is_compatible(goal) and wanted.are_met_by(goal))
+
+  if fault is :clash(rule) { swaps_spec.stays_broken(rule, build, goal) }
 }

@@ -40,7 +40,9 @@ pub fn Needs.is_met(self, need: Need, build: Build) -> Bool {
 }
 
 pub fn Needs.are_met_by(self, build: Build) -> Bool {
-  claim if result and @budget is some(budget) { sheet.total(build).units <= budget.units }
+  // The budget counts to the cent, both ways.
+  spec is_over = @budget is some(budget) and sheet.total(build).units > budget.units
+  claim result == (not is_over and @is_met(:hills, build))
 
   @is_met(:budget, build) and @is_met(:hills, build)
 }

@@ -53,3 +53,20 @@ test "the hills are judged by the lowest gear, before it's rounded" {
   build = Build { ..Starter.gravel.bike, crankset, cassette, tires }
   expect Needs { hills }.are_met_by(build) == is_met
 }
+
+// This is in whole millimeters from the catalog's figures, so it can't share a slip in gears.stet.
+test "for all sprockets and tires, the hills are met just if some gear is low enough" {
+  (hills, limit) = each<(Hills, Int)>((:rolling, 2900), (:hilly, 2300), (:steep, 1800))
+  for crankset in Crankset.all {
+    for cassette in Cassette.all {
+      for tires in Tires.all {
+        around = 2 * 3_141_593 * (tires.rim.radius + tires.width)
+        has_low_gear = crankset.rings.any(
+          ring => cassette.cogs.any(cog => ring * around <= limit * cog * 1_000_000)
+        )
+        build = Build { ..Starter.gravel.bike, crankset, cassette, tires }
+        expect Needs { hills }.are_met_by(build) == has_low_gear
+      }
+    }
+  }
+}

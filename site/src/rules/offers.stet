@@ -5,6 +5,7 @@ import ./fit { is_compatible }
 import ./needs { Needs }
 import ./reasons
 import ./search
+import ./search_spec { remoteness, would_do }
 import ./sheet
 import ./swaps { Chain, shortest_chains }
 import ./swaps_spec { distance, is_sound }
@@ -38,6 +39,16 @@ pub fn offers_for(build: Build, held: [Slot]) -> List<Offer> {
 
 // The way to mend `build` and meet the needs that leaves it most as it is.
 pub fn offer_for_needs(build: Build, held: [Slot], wanted: Needs) -> Offer? {
+  claim if result is some(offer) {
+    is_sound(offer.chain, build, held) and wanted.are_met_by(offer.chain.outcome)
+  }
+
+  claim every goal: Build {
+    if would_do(goal, build, held, wanted) {
+      result is some(offer) and remoteness(offer.chain.outcome, build) <= remoteness(goal, build)
+    }
+  }
+
   outcome = try search.nearest(build, held, wanted)
   swaps = reasons.swaps_toward(outcome, build, wanted)
   Offer { merit: :meets_needs, chain: Chain { swaps, outcome } }
