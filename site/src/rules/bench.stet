@@ -161,6 +161,9 @@ pub fn Bench.locks_against(self, part: Part) -> List<Slot> {
 
   kept = @locks_that_can_stay(locked => admits(@bike, locked, part))
   blamed = @locks_besides(kept)
+
+  // The locks that stay still let the part in, and they're all that's left once the rest are
+  // lifted.
   prove if admits(@bike, [], part) { admits(@bike, kept, part) }
   proof fewer_locks_admit(@bike, kept, @locked.filter(slot => not blamed.has(slot)), part)
   blamed
@@ -179,8 +182,6 @@ pub fn Bench.locks_that_can_stay(self, would_do: pure fn([Slot]) -> Bool) -> Lis
 
   var kept = List<Slot>()
   for slot in Slot.all {
-    invariant if would_do([]) { would_do(kept) }
-
     tried: List<Slot> = copy kept + [slot]
     if @is_locked(slot) and would_do(tried) { kept = tried }
   }

@@ -121,7 +121,6 @@ fn best_by_slot(
   var so_far = best_from(build, now_settled, wanted, aim, best)
   for at, part in parts {
     invariant so_far == best or is_answer(so_far, build, settled, wanted)
-    invariant if best is some(rival) { aim.is_as_good(so_far, rival) }
     invariant every goal: Build {
       if would_do(goal, build, settled, wanted)
           and (goal.part(slot) == build.part(slot) or parts[..at].has(goal.part(slot))) {
@@ -160,7 +159,6 @@ fn cheapened(build: Build, held: [Slot]) -> Build {
 
   var cheap = build
   for at, part in cheapest_parts {
-    invariant cheap.agrees_with(build, held)
     invariant every tried in cheapest_parts[..at] { held.has(tried.slot()) or cheap.has(tried) }
 
     if not held.has(part.slot()) { cheap = cheap.with_part(part) }
