@@ -152,3 +152,11 @@ test "a part that fits is marked for each met need that it would break" {
   lock(tab, ["Crankset"])
   expect marks_on(tab, "Crankset (locked)") == []
 }
+
+test "needs that the browser has no room to keep still count, and the page says so" {
+  tab = open_tab("/")
+  tab.set_storage_full(true)
+  set_needs(tab, "2600", "Steep")
+  expect standings(tab).size == 2 and needs_in(tab) == ("$2,600.00", "steep")
+  expect tab.has_text(role(:alert), "couldn't be saved")
+}

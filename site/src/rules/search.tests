@@ -14,6 +14,13 @@ test "the frame is kept for as long as the budget allows, and then the wheels' s
   expect nearest_code(:racer, Needs { budget: 4000.00 }, [:frame]) == "2254-5256-4222-32MZ"
 }
 
+// 6725-3533-7642-365R has as many swaps, the same sum of differences and the same total.
+test "a full tie goes to the lower code" {
+  start = code.decode("9ECE-6344-4347-365D")
+  found = nearest(start, [], Needs { budget: 1432.46, hills: :hilly })
+  expect found == code.decode("6725-3333-7532-36ZV")
+}
+
 test "the least total counts the locks and the hills" {
   bike = Starter.racer.bike
   expect least_total(bike, [:frame], :any) == 3102.86
