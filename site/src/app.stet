@@ -5,6 +5,7 @@ import widgets/toasts
 import widgets/tooltips
 import ./customer
 import ./memory
+import ./rider
 import ./rules/session { Session }
 import ./rules/sheet
 import ./rules/wording
@@ -35,6 +36,9 @@ claim never uses Session.step_forward except [run, toolbar.UndoButtons]
 // Nor can a handler save a bench of its own making, for a reload to pick up.
 claim never uses memory.keep except [work.step, work.retrace]
 claim never uses memory.keep_in_tab except [work.step, work.retrace, work.open_link]
+
+// Only pressing S, M or L sets the customer's size.
+claim never uses rider.set_size except [stage.SizeButtons]
 
 // Only its own field changes a need, so the Showroom, codes, links and Undo leave the needs alone.
 claim never uses customer.set_budget except [YourNeeds]

@@ -79,3 +79,6 @@ pub fn set_needs(tab: BrowserTab, budget: Str, hills: Str) {
 
 // How the page says that the bicycle stands against each need that's set.
 pub fn standings(tab: BrowserTab) -> List<Text> { tab.texts(css(".needs .standing")) }
+
+// The size that the page names as the customer's, while it says that the bicycle isn't in it.
+pub fn missed_size(tab: BrowserTab) -> Text { tab.texts(css(".finish .wrong-size b")).join("") }

@@ -2,6 +2,7 @@
 import ./catalog/finishing { FrameSize, Paint }
 import ./catalog/parts { Part, Slot }
 import ./customer
+import ./rider
 import ./rules/build { Build }
 import ./rules/fit { Bike }
 import ./rules/offers { Offer }
@@ -99,7 +100,10 @@ pub fn unlock(slots: [Slot]) {
 
 pub fn set_paint(paint: Paint) { _ = work.change_to(Build { ..@bike, paint }) }
 
-pub fn set_size(size: FrameSize) { _ = work.change_to(Build { ..@bike, size }) }
+pub fn set_size(size: FrameSize) {
+  rider.set_size(size)
+  _ = work.change_to(Build { ..@bike, size })
+}
 
 pub fn start_from(other: Bike, locked: [Slot] = []) {
   close_clash()

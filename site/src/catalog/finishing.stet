@@ -1,4 +1,5 @@
 // The parts that a rider touches, and the choices that cost nothing.
+import json { Json }
 import ./standards { Clamp, Usd }
 
 pub table Handlebar | title: Str             | price: Usd | grams: Int | clamp: Clamp | summary: Str {
@@ -36,6 +37,8 @@ pub table FrameSize | title: Str | letter: Str | step: Int | riders: Str {
   medium            | "Medium"   | "M"         | 0         | "170–182 cm"
   large             | "Large"    | "L"         | 1         | "183–196 cm"
 }
+
+pub FrameSize is Json
 
 pub table Paint | title: Str | color: Literal {
   tomato        | "Tomato"   | "#d9432f"

@@ -28,10 +28,28 @@
 .swatch { width: 1.6rem; height: 1.6rem; min-height: 0; padding: 0; border-radius: 50% }
 .swatch[aria-pressed=true] { box-shadow: 0 0 0 2px var(--desk), 0 0 0 4px var(--foreground) }
 
+/* It has a line of its own below the size buttons, so they stay put as it comes and goes. */
+.sizing { display: flex; flex-basis: 100%; justify-content: end }
+.sizing:not(:has(p)) { position: absolute }
+
+.wrong-size {
+  display: flex;
+  align-items: center;
+  gap: 0.35rem;
+  margin: 0;
+  padding: 0.3rem 0.6rem;
+  border-radius: 7px;
+  background: var(--warning-soft);
+  font-size: 0.85rem;
+}
+
+.wrong-size :global(svg) { flex: none }
+
 /* On a phone the buttons would cover the wheels, and a pinch or a double tap zooms anyway. */
 @media (max-width: 34rem) {
   .corner { inset: 0.5rem 0.5rem auto auto }
   .choice { column-gap: 0.3rem }
+  .wrong-size { flex: 1 }
   .caption { inset: 0.5rem auto auto 0.7rem }
   .stage :global(button:not(.pedal)) { display: none }
 }

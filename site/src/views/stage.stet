@@ -1,5 +1,6 @@
 // The side view, with the controls around it.
 import extra/zoomable { Zoomable }
+import icons { Icon }
 import ../catalog/finishing { FrameSize, Paint }
 import ../drawing/backdrop { Backdrop, Wheelbase }
 import ../drawing/bicycle { Bicycle }
@@ -7,6 +8,7 @@ import ../drawing/pins { ClashPins, SwapPins }
 import ../geometry/layout { Layout }
 import ../geometry/shape { Shape }
 import ../ride
+import ../rider
 import ../rules/fit { Rule }
 import ../rules/gears
 import ../rules/sheet
@@ -94,17 +96,29 @@ pub view Finish() {
     </div>
     <div class="choice">
       <span class="muted">"For riders {bike.size.riders}"</span>
-      <div class="segmented" role="group" aria-label="Frame size">
-        for size in FrameSize.all {
-          <button
-            aria-label={size.title}
-            aria-pressed={size == bike.size}
-            on.click={workshop.set_size(size)}
-          >
-            {size.letter}
-          </button>
-        }
-      </div>
+      <SizeButtons/>
     </div>
+    <div class="sizing" aria-live="polite">
+      if rider.size is some(mine) and mine != bike.size {
+        <p class="wrong-size">
+          <Icon name={icons.circle_alert}/>
+          <span>"This bicycle isn't in your size, which is "<b>{mine.title}</b>"."</span>
+        </p>
+      }
+    </div>
+  </div>
+}
+
+view SizeButtons() {
+  <div class="segmented" role="group" aria-label="Frame size">
+    for size in FrameSize.all {
+      <button
+        aria-label={size.title}
+        aria-pressed={size == workshop.bike.size}
+        on.click={workshop.set_size(size)}
+      >
+        {size.letter}
+      </button>
+    }
   </div>
 }
