@@ -7,6 +7,7 @@ import router
 import storage
 import widgets/toasts
 import ./catalog/parts { Slot }
+import ./rider
 import ./rules/bench { Bench }
 import ./rules/code
 import ./rules/earlier
@@ -34,9 +35,9 @@ Reported is Json
 live reported = storage.slot("unopened", Reported {})
 pub live unopened_codes = @reported.value.codes
 
-// The bench as it was last left, or the shop's own on a first visit.
+// The bench as it was last left, or the shop's own if there's none.
 pub fn last_bench() -> Bench {
-  own_bench() else bench_in(@saved.value) else Bench(Starter.gravel.bike)
+  own_bench() else bench_in(@saved.value) else Bench(Starter.gravel.in_size(rider.size))
 }
 
 fn own_bench() -> Bench? {

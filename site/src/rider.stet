@@ -11,3 +11,6 @@ live kept = storage.slot("rider", Rider {})
 pub live size = @kept.value.size
 
 pub fn set_size(chosen: FrameSize) { @kept.set(Rider { size: chosen }) }
+
+// A tab that was frozen hasn't heard of a size that was pressed in another.
+pub fn read_size_again() { @kept.read_again() }

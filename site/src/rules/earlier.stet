@@ -1,5 +1,6 @@
 // The bicycles that have been saved over, newest first.
 import json
+import ../catalog/parts { Slot }
 import ./bench { Bench }
 import ./code
 import ./fit { Bike }
@@ -11,9 +12,19 @@ const max_listed = 5
 // Whether `last` joins the list when `next` is saved over it. `changed_from` is what the tab had
 // before a change, an Undo or a Redo, and is none if `next` is from the Showroom or a code.
 pub fn joins(last: Bench, next: Bike, changed_from: Bike?) -> Bool {
-  is_from_showroom =
-    last.locked.is_empty() and Starter.all.any(starter => starter.bike == last.bike)
-  next != last.bike and changed_from != last.bike and not is_from_showroom
+  next != last.bike and changed_from != last.bike and not is_from_showroom(last)
+}
+
+// Whether it's one of the Showroom's in any size, and so has no work in it to lose.
+fn is_from_showroom(bench: Bench) -> Bool {
+  claim result
+    == (bench.locked.is_empty() and any starter: Starter {
+      starter.bike.paint == bench.bike.paint
+        and every slot: Slot { starter.bike.part(slot) == bench.bike.part(slot) }
+    })
+
+  bench.locked.is_empty()
+    and Starter.all.any(starter => starter.in_size(bench.bike.size) == bench.bike)
 }
 
 // The list once `newest` has joined it. The others aren't opened, so one that can't be stays too.

@@ -1,4 +1,4 @@
-import ../catalog/finishing { Paint }
+import ../catalog/finishing { FrameSize, Paint }
 import ./build { Build }
 
 fn painted(paint: Paint) -> Bike { Build { ..Starter.gravel.bike, paint } }
@@ -11,11 +11,14 @@ test "a bicycle joins if it's replaced, but not if it's changed or saved again" 
   expect not joins(last, painted(:plum), none)
 }
 
-test "a showroom bicycle joins only if it has a lock or a change" {
-  bike = each(Starter.all).bike
+test "a showroom bicycle, in any size, joins only if it has a lock or a change" {
+  bike: Bike = Build { ..each(Starter.all).bike, size: each(FrameSize.all) }
   expect not joins(Bench(bike), painted(:moss), none)
   expect joins(Bench(bike, locked: [:extras]), painted(:moss), none)
-  expect joins(Bench(Build { ..bike, size: :large }), painted(:moss), none)
+  expect joins(Bench(Build { ..bike, paint: :slate }), painted(:moss), none)
+
+  saddle = Slot.saddle.parts().first_where(it => not bike.has(it)) else panic("there are four")
+  expect joins(Bench(bike.with_part(saddle)), painted(:moss), none)
 }
 
 test "a list reads back as it was written" (listed: List<Saved>) {

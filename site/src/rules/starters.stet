@@ -1,6 +1,9 @@
 // The shop's ready-made bicycles, one for each frame, which a customer can start from.
+import ../catalog/finishing { FrameSize }
+import ../catalog/parts { Slot }
 import ./build { Build }
 import ./fit { Bike }
+import ./sheet
 
 pub table Starter | title: Str        | bike: Bike {
   gravel          | "Gravel explorer" | gravel_explorer
@@ -11,6 +14,17 @@ pub table Starter | title: Str        | bike: Bike {
   trail           | "Trail bike"      | trail_bike
   snow            | "Snow bike"       | snow_bike
   mini            | "Pocket rocket"   | pocket_rocket
+}
+
+// The bicycle as it comes for a customer, who may not have a size yet.
+pub fn Starter.in_size(self, size: FrameSize?) -> Bike {
+  claim if size is some(mine) { result.size == mine } else { result == @bike }
+
+  // Keeping a size never changes a part, the paint or the total.
+  claim every slot: Slot { result.part(slot) == @bike.part(slot) }
+  claim result.paint == @bike.paint and sheet.total(result) == sheet.total(@bike)
+
+  Build { ..@bike, size: size else @bike.size }
 }
 
 const gravel_explorer = Build {

@@ -2,6 +2,7 @@
 import widgets/dialog
 import ../drawing/portrait { Portrait }
 import ../memory
+import ../rider
 import ../rules/bench { Bench }
 import ../rules/fit { Bike }
 import ../rules/saves { bench_in }
@@ -11,6 +12,8 @@ import ../rules/wording
 import ../workshop
 
 pub view Showroom(on.close) {
+  task catch_up { rider.read_size_again() }
+
   fn start_from(picked: Bench) {
     workshop.start_from(picked.bike, locked: picked.locked)
     on.close()
@@ -21,15 +24,19 @@ pub view Showroom(on.close) {
     <p class="muted">
       "It replaces your whole bicycle, and lifts your locks. Undo brings them back."
     </p>
+    if rider.size is some(mine) {
+      <p class="my-size">"These eight are in your size, "<b>{mine.title}</b>"."</p>
+    }
     <div class="floor">
       for starter in Starter.all {
-        <Card bike={starter.bike} title={starter.title} on.pick={start_from(Bench(starter.bike))}/>
+        bike = starter.in_size(rider.size)
+        <Card bike={bike} title={starter.title} on.pick={start_from(Bench(bike))}/>
       }
     </div>
     if not memory.earlier_bikes.is_empty() {
       <section class="earlier" aria-labelledby="earlier-title">
         <h2 id="earlier-title">"Your earlier bicycles"</h2>
-        <p class="muted">"Each comes back with the locks that it had."</p>
+        <p class="muted">"Each comes back with the size and locks that it had."</p>
         <ul class="floor">
           for row, form in memory.earlier_bikes key row {
             if bench_in(form) is some(bench) {
