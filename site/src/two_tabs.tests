@@ -1,16 +1,34 @@
-// Two tabs take turns at random, and the earlier bicycles have to follow a plain model.
+// Two tabs take turns at random, and the earlier bicycles and my size have to follow a plain model.
 import random
 import test_tabs { BrowserTab, css, open_tab }
-import ./helpers { earlier, locked, open_code, pick_earlier, shown_code, start_from, total }
+import ./helpers { earlier, locked, missed_size, open_code, pick_earlier, shown_code, start_from }
+import ./helpers { total }
 
 with test_tabs
 
-// These are the Gravel explorer and the Town bike, which are all that a step picks.
-const showroom_codes: List<Text> = ["4456-5455-4332-3628", "6725-3632-7656-39DE"]
+// The Gravel explorer and the Town bike are all that a step picks.
+table Fitting | title: Str | gravel: Str           | town: Str {
+  small       | "Small"    | "4456-5455-4332-26Z6" | "6725-3632-7656-29CC"
+  medium      | "Medium"   | "4456-5455-4332-3628" | "6725-3632-7656-39DE"
+  large       | "Large"    | "4456-5455-4332-463A" | "6725-3632-7656-49EG"
+}
+
 const friends_code = "4456-5455-4342-363C"
 const paints: List<Text> = ["Plum", "Slate", "Lagoon"]
 
-type Step = paint | lock | gravel | town | code | pick | undo | redo | link | reload | new_visit
+type Step =
+  | paint
+  | size
+  | lock
+  | gravel
+  | town
+  | code
+  | pick
+  | undo
+  | redo
+  | link
+  | reload
+  | new_visit
 
 data Work { code: Text, locked: List<Text>, card: Text }
 
@@ -22,12 +40,13 @@ fn work_in(tab: BrowserTab) -> Work {
   Work { code: shown_code(tab), locked: locks, card: "{frame} | {finish} | {total(tab)}" }
 }
 
-data Model { saved: Work? = none, listed: List<Work> = [] }
+data Model { saved: Work? = none, listed: List<Work> = [], size: Fitting? = none }
 
 fn Model.save(edit self, step: Step, before: Work, after: Work) {
   last = replace(edit @saved, after) else return
   is_replaced = step is :gravel | :town | :code | :pick or before.code != last.code
-  is_from_showroom = showroom_codes.has(last.code) and last.locked.is_empty()
+  is_from_showroom =
+    last.locked.is_empty() and Fitting.all.any(it => it.gravel == last.code or it.town == last.code)
   if after.code == last.code or not is_replaced or is_from_showroom { return }
 
   @listed.retain(other => other.code != last.code)
@@ -35,20 +54,31 @@ fn Model.save(edit self, step: Step, before: Work, after: Work) {
   if @listed.size > 5 { _ = @listed.pop() }
 }
 
+fn Model.missed_size(self, tab: BrowserTab) -> Text {
+  mine = @size else return ""
+  if tab.attribute(mine.title, "aria-pressed") == "true" { "" } else { mine.title }
+}
+
 test "whatever two tabs do, a replaced bicycle is listed, and comes back as it was" {
   set_time_limit(300s)
-  var rng = random.new(each(1, 2, 3, 4))
+  var rng = random.new(each(1..=6))
   tabs = [open_tab("/"), open_tab("/")]
   var model = Model {}, has_edited = [false, false]
 
-  // Painting and locking come up more often, so that there's work to lose.
-  steps = Step.all[..] + [Step.paint, :paint, :lock, :lock, :pick]
+  // Painting, sizing and locking come up more often, so that there's work to lose.
+  steps = Step.all[..] + [Step.paint, :paint, :size, :lock, :lock, :pick]
   for _ in 0..30 {
     (turn, step) = (rng.below(2), steps[rng.below(steps.size)])
     tab = tabs[turn]
-    before = work_in(tab)
+    (before, others) = (work_in(tab), shown_code(tabs[1 - turn]))
+    fitting = model.size else Fitting.medium
     match step {
       :paint => tab.click(css(".swatch[aria-label={paints[rng.below(paints.size)]}]"))
+      :size => {
+        pressed = Fitting.all[rng.below(3)]
+        tab.click(pressed.title)
+        model.size = pressed
+      }
       :lock => tab.click("Lock the frame")
       :gravel => start_from(tab, "Gravel explorer")
       :town => start_from(tab, "Town bike")
@@ -66,8 +96,12 @@ test "whatever two tabs do, a replaced bicycle is listed, and comes back as it w
       :new_visit => tab.visit("/")
     }
 
-    // Undo and Redo are only looking, until something has been changed since the page loaded.
     after = work_in(tab)
+    if step == :gravel { expect after.code == fitting.gravel }
+    if step == :town { expect after.code == fitting.town }
+    if step is :code | :link { expect after.code == friends_code }
+
+    // Undo and Redo are only looking, until something has been changed since the page loaded.
     if step is :link | :reload | :new_visit {
       has_edited[turn] = false
     } else if after != before and (has_edited[turn] or step is not :undo | :redo) {
@@ -76,5 +110,7 @@ test "whatever two tabs do, a replaced bicycle is listed, and comes back as it w
     }
 
     expect earlier(tabs[1 - turn]) == model.listed.map(work => work.card)
+    expect shown_code(tabs[1 - turn]) == others
+    for either in tabs { expect missed_size(either) == model.missed_size(either) }
   }
 }
