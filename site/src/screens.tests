@@ -1,7 +1,8 @@
-import test_tabs { BrowserTab, css, open_tab, role, wait }
+import test_tabs { BrowserTab, css, open_blank_tab, open_tab, role, wait }
 import ./catalog/finishing { Paint }
 import ./catalog/parts { Slot }
-import ./helpers { choose, open_at_size, set_needs, sheet_titles, start_from }
+import ./helpers { choose, fitted, locked, open_at_size, set_budget, set_needs, sheet_titles }
+import ./helpers { standings, start_from }
 
 with test_tabs
 
@@ -200,6 +201,53 @@ test "on a phone, the first screen has both needs and the fitted frame" {
   set_needs(tab, "2600", "Steep")
   tab.click(role(:tab, "Fork"))
   expect shows_as_fitted(tab, "Quill Gravel Carbon", 740)
+}
+
+fn open_phone() -> BrowserTab {
+  tab = open_blank_tab()
+  tab.add_touch_screen()
+  tab.resize(390, 844)
+  tab.visit("/")
+  tab
+}
+
+test "on a phone, a tap or a click on a shelf's tab both sets the budget and opens the shelf" {
+  set_time_limit(120s)
+  tab = open_phone()
+  tab.type("Budget", "2600")
+  if each(true, false) { tab.tap(role(:tab, "Saddle")) } else { tab.click(role(:tab, "Saddle")) }
+  expect standings(tab) == ["Misses your budget. It's $311.10 over $2,600.00."]
+  expect shows_as_fitted(tab, "Perch All-Day", 844)
+}
+
+test "nor is a tap on a tab or a shelf lost to a budget that's refused or cleared" {
+  set_time_limit(120s)
+  tab = open_phone()
+  tab.type("Budget", "lots")
+  tab.tap(role(:tab, "Saddle"))
+  expect tab.count(css(".needs .alert")) == 1 and fitted(tab) == ["Perch All-Day"]
+
+  set_budget(tab, "2600")
+  tab.type("Budget", "")
+  tab.tap("Lock the saddle")
+  expect standings(tab) == [] and locked(tab) == ["Saddle"]
+}
+
+test "a press that's held, and let go somewhere else, still sets the budget" {
+  set_time_limit(120s)
+  tab = open_phone()
+  tab.type("Budget", "2600")
+  tab.hover(role(:tab, "Saddle"))
+  tab.pointer_down()
+  wait(2s)
+  tab.point_at(css("h1"), 5.0, 5.0)
+  tab.pointer_up()
+  expect standings(tab).size == 1 and fitted(tab) == ["Plover Gravel"]
+
+  // With no press under way, there's nothing to wait for.
+  tab.type("Budget", "")
+  tab.focus("Hills")
+  expect standings(tab) == []
 }
 
 test "the needs, their marks and their offers fit a phone, and the offer opens in view" {

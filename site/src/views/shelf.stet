@@ -7,6 +7,7 @@ import ../drawing/thumbnail { Thumbnail }
 import ../rules/wording
 import ../workshop
 import ./clash { Clash, NeedsOffer }
+import ./your_needs
 
 pub view Catalog() {
   <aside class="catalog panel" aria-label="Catalog">
@@ -17,6 +18,7 @@ pub view Catalog() {
       items={Slot.all.map(slot => some(slot))}
       selected={if workshop.is_meeting_needs { none } else { some(workshop.open_slot) }}
       on.select={if value is some(slot) { open_shelf(slot) }}
+      on.mousedown={your_needs.wait_out_press()}
     >
       view label(item) {
         slot = item else return
@@ -45,7 +47,7 @@ fn open_shelf(slot: Slot) {
 }
 
 view Shelf(slot: Slot) {
-  <div class="shelf">
+  <div class="shelf" on.mousedown={your_needs.wait_out_press()}>
     <header>
       <hgroup><h2>{slot.title}</h2><p class="muted">{slot.about}</p></hgroup>
       <LockButton slot={slot}/>

@@ -6,6 +6,17 @@ import ../rules/needs { Hills, Need }
 import ../rules/wording
 import ../workshop
 
+// On a phone the catalog is below this panel, which a budget makes taller or shorter. So a budget
+// that's left for a press on a tab or a shelf waits for the release, or it would move what's being
+// pressed. An offer doesn't ask for this, since the press would take one that was never seen.
+pub action wait_out_press() {
+  restart if running
+
+  await release()
+}
+
+fn release() { await Window.wait_for(["mouseup", "dragend", "contextmenu", "blur"]) }
+
 pub view YourNeeds() {
   var typed = written_budget()
   var is_refused = false
@@ -44,7 +55,10 @@ pub view YourNeeds() {
           autocomplete="off"
           aria-invalid={@is_refused}
           value={edit @typed}
-          on.change={set_budget()}
+          on.change={
+            if wait_out_press.running { await release() }
+            set_budget()
+          }
         />
         <button class="small ghost">"Set"</button>
       </div>
