@@ -77,6 +77,31 @@ pub fn listed(words: [Text]) -> Text {
   if words.size == 1 { last } else { "{words[..words.size - 1].join(", ")} and {last}" }
 }
 
+const units: List<Text> = ["mm", "m", "g", "teeth", "cogs", "ring", "rings"]
+
+pub fn is_figure(word: Str) -> Bool { word.bytes.any(byte => byte.is_digit()) }
+
+// The words of `text`, in which a figure and its unit, such as "36 mm", count as one.
+pub fn words_with_units(text: Str) -> List<Text> {
+  var words = List<Text>()
+  for word in text.split(' ') {
+    if words.last() is some(last) and belongs_after(last, word) {
+      words[words.size - 1].add(" {word}")
+    } else {
+      words.push(word)
+    }
+  }
+
+  words
+}
+
+fn belongs_after(before: Str, word: Str) -> Bool {
+  if before.ends_with("±") { return true }
+
+  bare = word.strip_suffix(".") else word.strip_suffix(",") else word
+  before.bytes.last() is some('0'..='9') and (units.has(bare) or bare == "±")
+}
+
 // Says why a swap is made, given the build just before it.
 pub fn reason(swap: Swap, before: Build) -> Text {
   match swap.reason {

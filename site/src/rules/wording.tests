@@ -1,3 +1,4 @@
+import ../catalog/parts { Slot }
 import ./starters { Starter }
 
 expect dollars(0.00) == "$0.00"
@@ -87,4 +88,36 @@ test "a gear that misses the hills by a hair isn't shown as equal to their limit
   build = Build { ..Starter.trail.bike, crankset: :trail_double, cassette: :eleven_34 }
   expect standing(:hills, Needs { hills: :steep }, build)
     == "The lowest gear goes 1.802 m a turn, against 1.80 m at most."
+}
+
+expect words_with_units("tires to 36 mm · 1,890 g") == ["tires", "to", "36 mm", "·", "1,890 g"]
+
+expect words_with_units("for 530 ± 25 mm.") == ["for", "530 ± 25 mm."]
+
+expect words_with_units("has 9 cogs, cogs to 34 teeth.")
+  == ["has", "9 cogs,", "cogs", "to", "34 teeth."]
+
+test "keeping figures with their units leaves the text as it was" (text: Text, figure: u8) {
+  sentence = "{text} {figure} mm {text}"
+  expect words_with_units(sentence).join(" ") == sentence
+}
+
+// A unit that's new to the wording would show up in this list.
+test "on a shelf or in a clash, a line can break after a figure only before these words" {
+  bike = Starter.gravel.bike
+  texts = Slot.all.flat_map(slot => slot.parts()).flat_map(part => {
+    [features(part)] + Rule.all.map(rule => clash(rule, bike.with_part(part)))
+  })
+
+  var after = Set<Text>()
+  for text in texts {
+    words = words_with_units(text)
+    for at in 1..words.size {
+      if words[at - 1].bytes.last() is some('0'..='9') and not is_figure(words[at]) {
+        after.add(words[at].replace(",", "").replace(".", ""))
+      }
+    }
+  }
+
+  expect after == Set.of([Text("quick-release"), "thru-axle", "to"])
 }

@@ -11,6 +11,7 @@ import ../rules/sheet
 import ../rules/swaps { Chain, Swap }
 import ../rules/wording
 import ../workshop
+import ./figures { Figures }
 import ./your_needs { Standing }
 
 pub view Clash(part: Part) {
@@ -48,7 +49,8 @@ view Problems() {
   <ul class="problems" aria-label="What clashes">
     for rule in broken {
       <li>
-        <span class="pin" aria-hidden="true">"!"</span><p>{wording.clash(rule, workshop.forced)}</p>
+        <span class="pin" aria-hidden="true">"!"</span>
+        <p><Figures text={wording.clash(rule, workshop.forced)}/></p>
       </li>
     }
   </ul>
@@ -172,7 +174,9 @@ view OfferCard(index: Int, offer: Offer) {
         />
       }
     </ol>
-    for change in wording.gear_changes(workshop.bike, outcome) { <p class="gearing">{change}</p> }
+    for change in wording.gear_changes(workshop.bike, outcome) {
+      <p class="gearing"><Figures text={change}/></p>
+    }
     <Misses outcome={outcome}/>
     <footer>
       <p class="sum">
@@ -211,7 +215,7 @@ view SwapRow(number: Int, swap: Swap, before: Build, is_different: Bool) {
         <span class="muted">"{slot.title}: {before.part(slot).title()} → "</span>
         <strong>{swap.part.title()}</strong>
       </p>
-      <small class="muted">{wording.reason(swap, before)}</small>
+      <small class="muted"><Figures text={wording.reason(swap, before)}/></small>
       if is_different {
         <span class="different badge primary">"Not in the first offer"</span>
       }

@@ -7,6 +7,7 @@ import ../drawing/thumbnail { Thumbnail }
 import ../rules/wording
 import ../workshop
 import ./clash { Clash, NeedsOffer }
+import ./figures { Figures }
 import ./your_needs
 
 pub view Catalog() {
@@ -74,7 +75,9 @@ view PartCard(part: Part) {
     </span>
     <strong>{listing.title}</strong>
     <span class="price">{wording.dollars(listing.price)}</span>
-    <small class="muted">"{wording.features(part)} · {listing.grams.with_commas()}\u{a0}g"</small>
+    <small class="muted">
+      <Figures text="{wording.features(part)} · {listing.grams.with_commas()} g"/>
+    </small>
     <span class="verdict">
       if is_fitted { <span class="badge primary">"Fitted"</span> } else { <Verdict part={part}/> }
     </span>

@@ -5,6 +5,7 @@ import ../rules/build { Build }
 import ../rules/needs { Hills, Need }
 import ../rules/wording
 import ../workshop
+import ./figures { Figures }
 
 // On a phone the catalog is below this panel, which a budget makes taller or shorter. So a budget
 // that's left for a press on a tab or a shelf waits for the release, or it would move what's being
@@ -96,6 +97,9 @@ pub view Standing(need: Need, build: Build) {
 
   <p class="standing" class.missed={not is_met}>
     <Icon name={if is_met { icons.circle_check } else { icons.circle_alert }}/>
-    <span><b>"{if is_met { "Meets" } else { "Misses" }} your {need.name}."</b>" {figures}"</span>
+    <span>
+      <b>"{if is_met { "Meets" } else { "Misses" }} your {need.name}."</b>" "
+      <Figures text={figures}/>
+    </span>
   </p>
 }
