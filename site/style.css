@@ -22,6 +22,11 @@
   }
 }
 
+/* A phone that's held sideways has the drawing beside the rest, so it can have the full height. */
+@media screen and (34rem < width <= 56rem) and (height <= 30rem) {
+  :root { --stage-height: calc(100svh - 5.75rem); scroll-padding-top: 0.75rem }
+}
+
 body { background: var(--desk) }
 
 .panel {

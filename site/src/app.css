@@ -47,6 +47,19 @@ main {
   .parts { position: static; height: auto }
 }
 
+/* Held sideways, it has no height to spare, so the drawing stays beside what scrolls. */
+@media screen and (34rem < width <= 56rem) and (height <= 30rem) {
+  .builder {
+    display: grid;
+    grid-template-columns: minmax(0, 1fr) clamp(18.75rem, 42vw, 22rem);
+    grid-template-rows: auto auto 1fr;
+    align-items: start;
+  }
+
+  .drawing { grid-row: span 3 }
+  .parts { grid-area: 3 / 2 }
+}
+
 /* A printout has the build sheet, and then the gear chart. */
 @media print {
   .bar, .builder, main :global(.checks) { display: none }

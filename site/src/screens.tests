@@ -152,7 +152,7 @@ test "from a phone to a desk, the wheelbase can be read, and nothing covers it o
   var unreadable = List<Int>()
   for (width, height) in [
     (320, 640), (360, 740), (430, 900), (560, 800), (768, 1024), (897, 740), (960, 760),
-    (1280, 640), (1600, 900),
+    (1280, 640), (1600, 900), (640, 360), (667, 375), (740, 360), (844, 390), (896, 414),
   ] {
     tab.resize(width, height)
     (label, stage) = (tab.bounding_box(css(".wheelbase")), tab.bounding_box(css(".stage")))
@@ -163,6 +163,41 @@ test "from a phone to a desk, the wheelbase can be read, and nothing covers it o
   }
 
   expect unreadable == []
+}
+
+test "on a phone held sideways, the bicycle fills its panel, and stays beside a shelf or a clash" {
+  set_time_limit(120s)
+  (width, height) = each((844, 390), (667, 375))
+  tab = open_at_size(width, height)
+  (stage, tires) =
+    (tab.bounding_box(css(".stage")), tab.bounding_box(css(".stage [data-layer=tires]")))
+  expect tires.width > 0.7 * stage.width and tires.width > 0.38 * F64(width)
+  expect stage.y + stage.height <= F64(height)
+
+  tab.type("Budget", "2600")
+  tab.tap(role(:tab, "Saddle"))
+  expect standings(tab).size == 1 and shows_as_fitted(tab, "Perch All-Day", height)
+
+  choose(tab, "Tires", "Husky 26 × 4.8")
+  wait(1s)
+  (stuck, heading) = (tab.bounding_box(css(".stage")), tab.bounding_box(css("#wanted")))
+  expect 0.0 <= stuck.y and stuck.y + stuck.height <= F64(height) and not stuck.overlaps(heading)
+  expect 0.0 <= heading.y and heading.y + heading.height <= F64(height)
+  expect not tab.overflows_horizontally(css("html, .needs, .drawer > *, .offer"))
+}
+
+test "a wrong size is said just below the size buttons, which don't move for it" {
+  set_time_limit(120s)
+  (width, height) = each((320, 640), (844, 390), (1280, 800))
+  tab = open_at_size(width, height)
+  tab.click("Large")
+  tab.click("Undo")
+  (buttons, said) =
+    (tab.bounding_box(css(".finish .segmented")), tab.bounding_box(css(".wrong-size")))
+  expect 0.0 <= said.y - (buttons.y + buttons.height) < 16.0
+  expect said.x <= buttons.x < said.x + said.width and not tab.overflows_horizontally(css("html"))
+  tab.click("Medium")
+  expect tab.bounding_box(css(".finish .segmented")) == buttons
 }
 
 fn rows_of_gears(tab: BrowserTab) -> Int {
