@@ -1,6 +1,6 @@
 // The side view, with the controls around it.
-import extra/zoomable { Zoomable }
 import icons { Icon }
+import extra/zoomable { Zoomable }
 import ../catalog/finishing { FrameSize, Paint }
 import ../drawing/backdrop { Backdrop, Wheelbase }
 import ../drawing/bicycle { Bicycle }

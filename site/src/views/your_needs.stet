@@ -16,7 +16,9 @@ pub action wait_out_press() {
   await release()
 }
 
-fn release() { await Window.wait_for(["mouseup", "dragend", "contextmenu", "blur"]) }
+fn release() {
+  await Window.wait_for(["mouseup", "dragend", "contextmenu", "blur"])
+}
 
 pub view YourNeeds() {
   var typed = written_budget()
