@@ -27,3 +27,33 @@ README.md allows or names the first five, and I saw each.
 - **Work that's undone isn't listed.** Paint the Gravel explorer Plum, pick the Town bike, paint it Moss, press Undo twice and reload. The Moss one is gone.
 - **Undo goes back 1,000 steps,** though README.md says that every change can be undone.
 - **At 844 by 390 with touch,** Pedal overlaps the top of Zoom in by about 6 px.
+
+## 2027-01-08, of 101464a
+
+The code is the same as above, so I looked where that review didn't. In Chromium I printed to PDF, used the keyboard alone, and followed what's in view on a phone that's been scrolled. I tried eight more window sizes, dark mode and high contrast; zooming, pedaling and sorting the sheet; odd links, a site in a subfolder, and blocked storage. Over 28,000 random steps, I checked the total, weight, speeds, needs, locks and three checks against my own sums from the catalog. None was wrong, nothing panicked, and no step took over 0.2 s. Touch was emulated, and I used no real phone or printer. Three more bugs turned up, all in layout.
+
+### Bugs
+
+**1. The printed total can land on top of a price, so that neither can be read.**
+- *Input:* With touch, at 390 by 844, pick the Town bike. Print it on US Letter, upright, with the default margins of 0.4 inch.
+- *Right answer:* Twelve prices that can be read, with the total below them. SPEC.md asks for a priced build sheet, and README.md says that it prints.
+- *What it did:* On page 2, "Total 12.73 kg $1,444.40" is printed over the Market Day Kit's line, with its 1,480 g and $109.99. The same happens to the Gravel explorer at 768 by 1024.
+- *With a mouse too:* On A4 in landscape, the total is printed over that line, and a rule strikes out the saddle's. On Letter, in landscape or with 1-inch margins, a rule runs through the total. On Letter with the defaults, page 1 ends with "This code brings back exactly this bicycle." and no code, which is on page 2. Only A4, upright, with a mouse, kept the sheet whole.
+
+**2. On a phone, locking a part from an offer can hide the answer.**
+- *Input:* At 390 by 844, on the Gravel explorer, tap the Shrike Hardtail. Scroll until the first offer's crankset swap is in the middle of the screen, and tap its lock, Keep my crankset.
+- *Right answer:* "There's no way to fit it that keeps everything you've locked", and Unlock the crankset, in view. README.md says that the page tells you which locks to lift.
+- *What it did:* The offers vanish, and the screen has the drawing, the three checks and the gear chart. The sentence and its button are behind the drawing, and nothing in view says that the crankset is now locked. At 844 by 390, the screen has just the gear chart. Scrolling back up finds the answer, and at 1280 by 800 it stays in view.
+
+**3. On a phone, tapping a part of the drawing can open its shelf off the screen.**
+- *Input:* At 390 by 844, open Fork, and scroll down to the Anvil Twenty, its last part. Tap the saddle in the drawing, which has stayed at the top.
+- *Right answer:* The saddle's shelf, in view. README.md says that clicking a part of the drawing opens its shelf, which names the fitted part at its top.
+- *What it did:* The shelf and the drawing both end up wholly above the screen, which has the three checks and the gear chart. At 844 by 390, it has the build sheet.
+
+### For the owner to decide
+
+- **Just looking at codes can lose your own bicycle.** Paint the Gravel explorer Plum. Open six different codes that aren't showroom bicycles, such as the World tourer in six other paints, and reload. The Plum one is gone, and the list has five that you never changed. README.md allows this, though looking at links or the Showroom crowds nothing out.
+- **In high contrast (forced colors), the fitted part's name and price can't be read** on its card. They're white on near white, or black on near black. Eight of the nine paints are blank circles.
+- **A half-set budget loses a click with a mouse too.** At 1280 by 800, scroll until Budget and the gear chart both show. Type `2600`, and click mph. The budget is set, and the chart stays in km/h.
+- **A good link is refused if words or a full stop follow it** in Open a code, though words before it are fine. With a full stop, the reason is "A code has only letters and digits, and never 0, 1, I, L or O."
+- **Shift+Tab can put the focus behind the top bar.** At 1280 by 800, that hides Print, mph and km/h.
