@@ -43,6 +43,14 @@ pub fn open_at_size(width: Int, height: Int) -> BrowserTab {
   tab
 }
 
+pub fn open_phone(width: Int = 390, height: Int = 844) -> BrowserTab {
+  tab = open_blank_tab()
+  tab.add_touch_screen()
+  tab.resize(width, height)
+  tab.visit("/")
+  tab
+}
+
 pub fn shown_code(tab: BrowserTab) -> Text { tab.texts(css(".sheet code")).join("") }
 
 // What the Showroom says of each earlier bicycle.

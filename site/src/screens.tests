@@ -1,8 +1,8 @@
-import test_tabs { BrowserTab, css, open_blank_tab, open_tab, role, wait }
+import test_tabs { BrowserTab, css, open_tab, role, wait }
 import ./catalog/finishing { Paint }
 import ./catalog/parts { Slot }
 import ./helpers { choose, fitted, locked, open_at_size, set_budget, set_needs, sheet_titles }
-import ./helpers { in_offer, standings, start_from }
+import ./helpers { in_offer, open_phone, standings, start_from }
 
 with test_tabs
 
@@ -260,14 +260,6 @@ test "a figure stays with its unit on a shelf, in a clash and in an offer" {
   expect in_offer(tab, "Closest match", ".figure")
     == ["39 teeth", "33.", "1.95 m", "2.36 m", "2.36 m", "1.80 m"]
   expect not has_broken_figure(tab)
-}
-
-fn open_phone() -> BrowserTab {
-  tab = open_blank_tab()
-  tab.add_touch_screen()
-  tab.resize(390, 844)
-  tab.visit("/")
-  tab
 }
 
 test "on a phone, a tap or a click on a shelf's tab both sets the budget and opens the shelf" {

@@ -1,0 +1,79 @@
+// A press that leaves Budget sets the budget, and also does what its control showed.
+import test_tabs { BrowserTab, css }
+import ./helpers { choose, open_at_size, open_phone, set_budget, set_needs, shown_code, standings }
+import ./helpers { start_from, total }
+
+with test_tabs
+
+fn button_of(heading: Str) -> Text { css(".offer[aria-label='{heading}'] footer button") }
+
+fn show_clash_with_needs(tab: BrowserTab) {
+  start_from(tab, "Trail bike")
+  set_needs(tab, "3200", "Steep")
+  choose(tab, "Frame", "Plover Gravel")
+}
+
+fn show_needs_offer(tab: BrowserTab) {
+  start_from(tab, "Road racer")
+  set_budget(tab, "3200")
+  tab.click("Meet my needs")
+}
+
+test "Meets your needs fits the bicycle on its card, though the press sets another budget" {
+  set_time_limit(120s)
+  tab = open_at_size(1280, 800)
+  show_clash_with_needs(tab)
+  tab.type("Budget", "3400")
+  tab.click(button_of("Meets your needs"))
+  expect shown_code(tab) == "4556-66A9-A532-33M5" and total(tab) == "$3,187.84"
+  expect tab.value("Budget") == "$3,400.00"
+}
+
+test "the offer from Meet my needs is fitted even if it misses the budget that the press sets" {
+  set_time_limit(120s)
+  tab = open_at_size(1280, 800)
+  show_needs_offer(tab)
+  tab.type("Budget", "2800")
+  tab.click("Make 9 swaps")
+  expect shown_code(tab) == "2254-4632-7532-32RM" and total(tab) == "$3,199.87"
+  expect standings(tab) == ["Misses your budget. It's $399.87 over $2,800.00."]
+  tab.click("Undo")
+  expect shown_code(tab) == "2272-5277-6222-32S7"
+}
+
+test "on a phone, a tap on an offer or on Never mind isn't lost to the budget that it sets" {
+  set_time_limit(120s)
+  (control, code, over) = each(
+    (button_of("Closest match"), "79A8-5855-4332-36NG", "$239.24"),
+    (Text("Never mind"), "4456-5455-4332-3628", "$311.10"),
+  )
+
+  tab = open_phone()
+  choose(tab, "Frame", "Shrike Hardtail")
+  tab.type("Budget", "2600")
+  tab.tap(control)
+  expect shown_code(tab) == code and tab.count(css(".clash")) == 0
+  expect standings(tab) == ["Misses your budget. It's {over} over $2,600.00."]
+}
+
+test "a click on mph both sets the budget and shows mph" {
+  set_time_limit(120s)
+  tab = open_at_size(1280, 800)
+  tab.scroll_by(css(".needs"), 0.0, 400.0)
+  tab.type("Budget", "2600")
+  before = tab.bounding_box("mph")
+  tab.click("mph")
+  expect tab.attribute("mph", "aria-pressed") == "true"
+  expect standings(tab) == ["Misses your budget. It's $311.10 over $2,600.00."]
+  expect tab.bounding_box("mph").y > before.y + before.height
+}
+
+test "Meet my needs uses the budget that pressing it sets" {
+  set_time_limit(120s)
+  tab = open_phone()
+  start_from(tab, "Road racer")
+  set_budget(tab, "3200")
+  tab.type("Budget", "2800")
+  if each(true, false) { tab.tap("Meet my needs") } else { tab.click("Meet my needs") }
+  expect tab.texts(css(".offer .sum small")) == ["$2,730.72 in all"]
+}
