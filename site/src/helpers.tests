@@ -43,8 +43,8 @@ pub fn open_at_size(width: Int, height: Int) -> BrowserTab {
   tab
 }
 
-pub fn open_phone(width: Int = 390, height: Int = 844) -> BrowserTab {
-  tab = open_blank_tab()
+pub fn open_phone(width: Int = 390, height: Int = 844, browser: Str = "tab") -> BrowserTab {
+  tab = open_blank_tab(browser: browser)
   tab.add_touch_screen()
   tab.resize(width, height)
   tab.visit("/")

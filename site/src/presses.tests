@@ -1,7 +1,7 @@
 // A press that leaves Budget sets the budget, and also does what its control showed.
-import test_tabs { BrowserTab, css }
+import test_tabs { BrowserTab, css, open_tab, wait }
 import ./helpers { choose, open_at_size, open_phone, set_budget, set_needs, shown_code, standings }
-import ./helpers { start_from, total }
+import ./helpers { in_offer, lock, start_from, total }
 
 with test_tabs
 
@@ -76,4 +76,91 @@ test "Meet my needs uses the budget that pressing it sets" {
   tab.type("Budget", "2800")
   if each(true, false) { tab.tap("Meet my needs") } else { tab.click("Meet my needs") }
   expect tab.texts(css(".offer .sum small")) == ["$2,730.72 in all"]
+}
+
+type Scene = shelf | clash | needs_offer | no_bicycle
+
+fn open_scene(scene: Scene, is_phone: Bool, browser: Str) -> BrowserTab {
+  tab = if is_phone { open_phone(browser: browser) } else { open_tab("/", browser: browser) }
+  match scene {
+    :shelf => tab.click("Plum")
+    :clash => show_clash_with_needs(tab)
+    :needs_offer => show_needs_offer(tab)
+    :no_bicycle => {
+      start_from(tab, "Road racer")
+      lock(tab, ["Frame", "Wheels"])
+      set_budget(tab, "4000")
+      tab.click("Meet my needs")
+    }
+  }
+
+  tab
+}
+
+const last_offer = ".offer:last-child"
+
+// These are from every region of the page, and each kind of control in the shelf's place.
+const controls: List<(Scene, Text)> = [
+  (:shelf, "[aria-label=Undo]"),
+  (:shelf, ".stage [data-layer=saddle]"),
+  (:shelf, ".swatch[aria-label=Moss]"),
+  (:shelf, ".shelf li:nth-child(4) .part"),
+  (:shelf, ".rung:first-child .gear:first-child"),
+  (:shelf, ".sheet th:last-child button"),
+  (:clash, ".clash > header button"),
+  (:clash, "{last_offer} .swap:last-child button"),
+  (:clash, "{last_offer} footer button"),
+  (:needs_offer, "{last_offer} header button"),
+  (:needs_offer, "{last_offer} .swap:first-child button"),
+  (:needs_offer, "{last_offer} footer button"),
+  (:no_bicycle, ".blocked button"),
+]
+
+test "any press that leaves Budget ends as if the press came first, and then the budget" {
+  set_time_limit(180s)
+  (scene, control) = each(controls)
+
+  // One budget changes the offers, one takes a line away from the needs, and one is refused.
+  (is_phone, typed) = each((false, "2800"), (true, ""), (true, "lots"))
+  (hasty, careful) = (open_scene(scene, is_phone, "hasty"), open_scene(scene, is_phone, "careful"))
+  hasty.type("Budget", typed)
+  for tab in [hasty, careful] {
+    if is_phone { tab.tap(css(control)) } else { tab.click(css(control)) }
+  }
+
+  set_budget(careful, typed)
+  wait(1s)
+  expect hasty.screen() == careful.screen()
+}
+
+test "if another tab changes an offer while it's pressed, the new one isn't fitted unseen" {
+  set_time_limit(120s)
+  tab = open_at_size(1280, 1400)
+  show_clash_with_needs(tab)
+  (before, quoted) = (total(tab), in_offer(tab, "Meets your needs", ".sum small"))
+  tab.hover(button_of("Meets your needs"))
+  tab.pointer_down()
+  tab.store(:local, "needs", (tab.stored(:local, "needs") else "").replace("3200", "3400"))
+  expect in_offer(tab, "Meets your needs", ".sum small") != quoted
+  tab.pointer_up()
+  expect total(tab) == before
+}
+
+test "the budget is set even if the press ends in no click" {
+  set_time_limit(120s)
+  tab = open_at_size(1280, 800)
+  tab.type("Budget", "2600")
+  match each(0..3) {
+    0 => tab.right_click("Moss")
+    1 => tab.drag("Moss", css("h1"))
+    else => {
+      // This is let go over Undo, which is disabled.
+      tab.hover("Moss")
+      tab.pointer_down()
+      tab.point_at(css(".toolbar"), 15.0, 15.0)
+      tab.pointer_up()
+    }
+  }
+
+  expect standings(tab).size == 1 and total(tab) == "$2,911.10"
 }
