@@ -5,6 +5,7 @@ import widgets/toasts
 import widgets/tooltips
 import ./customer
 import ./memory
+import ./press
 import ./rider
 import ./rules/session { Session }
 import ./rules/sheet
@@ -70,7 +71,10 @@ view Page() {
 
   <div
     class="page"
+    role="presentation"
     on.keydown={if @listener.press(event, commands) is some(shortcut) { run(shortcut) }}
+    on.mousedown={press.begin()}
+    on.click={press.end()}
   >
     <header class="bar">
       <h1><Icon name={icons.bike}/>"Build Your Own Bicycle"</h1>

@@ -4,6 +4,7 @@ import ../catalog/parts { Part, Slot }
 import ../customer
 import ../rules/advice { Advice, advice_for }
 import ../rules/build { Build }
+import ../rules/code
 import ../rules/fit
 import ../rules/needs { Needs }
 import ../rules/offers { Merit, Offer }
@@ -183,7 +184,8 @@ view OfferCard(index: Int, offer: Offer) {
         <strong>{wording.price_change(total - sheet.total(workshop.bike))}</strong>
         <small class="muted">"{wording.dollars(total)} in all"</small>
       </p>
-      <button class.primary={index == 0} on.click={accept(offer)}>
+      // Another bicycle gets another button, so a press that began on the last one can't fit it.
+      <button key={code.encode(outcome)} class.primary={index == 0} on.click={accept(offer)}>
         "Make {swaps.size.with_noun("swap", "swaps")}"
       </button>
     </footer>

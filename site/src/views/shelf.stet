@@ -4,11 +4,11 @@ import widgets/tabs
 import ../catalog/parts { Part, Slot }
 import ../customer
 import ../drawing/thumbnail { Thumbnail }
+import ../press
 import ../rules/wording
 import ../workshop
 import ./clash { Clash, NeedsOffer }
 import ./figures { Figures }
-import ./your_needs
 
 pub view Catalog() {
   <aside class="catalog panel" aria-label="Catalog">
@@ -19,7 +19,6 @@ pub view Catalog() {
       items={Slot.all.map(slot => some(slot))}
       selected={if workshop.is_meeting_needs { none } else { some(workshop.open_slot) }}
       on.select={if value is some(slot) { open_shelf(slot) }}
-      on.mousedown={your_needs.wait_out_press()}
     >
       view label(item) {
         slot = item else return
@@ -42,13 +41,16 @@ pub view Catalog() {
 }
 
 // On a phone, the figures for the needs can push a shelf's top out of the window.
-fn open_shelf(slot: Slot) {
+action open_shelf(slot: Slot) {
+  restart if running
+
   workshop.open_shelf(slot)
+  await press.wait_out()
   Window.scroll_into_view("fitted")
 }
 
 view Shelf(slot: Slot) {
-  <div class="shelf" on.mousedown={your_needs.wait_out_press()}>
+  <div class="shelf">
     <header>
       <hgroup><h2>{slot.title}</h2><p class="muted">{slot.about}</p></hgroup>
       <LockButton slot={slot}/>

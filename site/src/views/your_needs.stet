@@ -1,24 +1,12 @@
 // Where the customer sets their needs, and sees how the bicycle stands against them.
 import icons { Icon }
 import ../customer
+import ../press
 import ../rules/build { Build }
 import ../rules/needs { Hills, Need }
 import ../rules/wording
 import ../workshop
 import ./figures { Figures }
-
-// On a phone the catalog is below this panel, which a budget makes taller or shorter. So a budget
-// that's left for a press on a tab or a shelf waits for the release, or it would move what's being
-// pressed. An offer doesn't ask for this, since the press would take one that was never seen.
-pub action wait_out_press() {
-  restart if running
-
-  await release()
-}
-
-fn release() {
-  await Window.wait_for(["mouseup", "dragend", "contextmenu", "blur"])
-}
 
 pub view YourNeeds() {
   var typed = written_budget()
@@ -59,7 +47,7 @@ pub view YourNeeds() {
           aria-invalid={@is_refused}
           value={edit @typed}
           on.change={
-            if wait_out_press.running { await release() }
+            await press.wait_out()
             set_budget()
           }
         />
@@ -68,7 +56,12 @@ pub view YourNeeds() {
     </form>
     <label class="hills">
       "Hills"
-      <select value={customer.needs.hills} on.change={customer.set_hills(value)}>
+      // Its list opens at the press, and may keep the release from the page.
+      <select
+        value={customer.needs.hills}
+        on.mousedown={event.stop_propagation()}
+        on.change={customer.set_hills(value)}
+      >
         for hills in Hills.all { <option value={hills.name}>{hills.title}</option> }
       </select>
     </label>
