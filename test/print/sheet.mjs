@@ -10,9 +10,17 @@ after(browser.close);
 
 const desk = { name: "a desk", width: 1280, height: 800, touch: false };
 const phone = { name: "a phone", width: 390, height: 844, touch: true };
+const tablet = { name: "a tablet", width: 1024, height: 768, touch: true };
 const letter = { name: "Letter", paperWidth: 8.5, paperHeight: 11 };
 const a4 = { name: "A4", paperWidth: 8.27, paperHeight: 11.69 };
 const town = { code: "6725-3632-7656-39DE", locked: [], total: "$1,444.40" };
+
+// A lock adds a badge to its line, so this is as tall as a sheet gets.
+const allLocked = {
+  code: "4456-5455-4332-3628",
+  locked: "frame fork wheels tires brakes crankset cassette derailleur levers handlebar saddle extras".split(" "),
+  total: "$2,911.10",
+};
 
 async function print(tab, { paperWidth, paperHeight }, { landscape = false, margin = 0.4 } = {}) {
   const margins = { marginTop: margin, marginBottom: margin, marginLeft: margin, marginRight: margin };
@@ -44,6 +52,11 @@ function checkNothingIsOverprinted(pages) {
   }
 }
 
+function checkCodeIsWithItsSentence(pages, bike) {
+  const page = pages.find((it) => has(it, bike.code));
+  assert(page && has(page, "This code brings back exactly this bicycle."), "the code has left its sentence");
+}
+
 function checkAllOnPageOne([first], bike) {
   assert(first.curves.length > 100, "the picture isn't on page 1");
   assert(has(first, bike.code), "the code isn't on page 1");
@@ -60,4 +73,37 @@ for (const device of [desk, phone]) {
     checkNothingIsOverprinted(pages);
     checkPrices(pages, town);
   });
+}
+
+for (const device of [desk, phone, tablet]) {
+  for (const bike of [town, allLocked]) {
+    test(`${bike.code} is whole on page 1 of Letter and A4, from ${device.name}`, async () => {
+      const tab = await browser.open(device, bike);
+      for (const paper of [letter, a4]) {
+        const pages = await print(tab, paper);
+        checkAllOnPageOne(pages, bike);
+        checkNothingIsOverprinted(pages);
+      }
+    });
+  }
+}
+
+// Each margin ends the page 19 pixels sooner, so between them they end it in every line of the sheet.
+const margins = Array.from({ length: 17 }, (_, step) => (4 + step) / 10);
+
+for (const [device, bike, paper] of [[desk, town, letter], [phone, allLocked, a4]]) {
+  for (const landscape of [false, true]) {
+    const way = `${paper.name} ${landscape ? "in landscape" : "upright"}, from ${device.name}`;
+    test(`wherever a page ends, it can all be read, on ${way}`, async (context) => {
+      const tab = await browser.open(device, bike);
+      for (const margin of margins) {
+        await context.test(`with margins of ${margin} inch`, async () => {
+          const pages = await print(tab, paper, { landscape, margin });
+          checkNothingIsOverprinted(pages);
+          checkPrices(pages, bike);
+          checkCodeIsWithItsSentence(pages, bike);
+        });
+      }
+    });
+  }
 }
