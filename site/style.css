@@ -27,6 +27,11 @@
   :root { --stage-height: calc(100svh - 5.75rem); scroll-padding-top: 0.75rem }
 }
 
+/* The paper is no larger for a browser that's set to larger text. */
+@media print {
+  :root { font-size: 12pt }
+}
+
 body { background: var(--desk) }
 
 .panel {

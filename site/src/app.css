@@ -64,5 +64,6 @@ main {
 @media print {
   .bar, .builder, main :global(.checks) { display: none }
   main { display: block }
+  .results { display: flex; flex-direction: column }
   .results :global(.sheet) { order: -1 }
 }

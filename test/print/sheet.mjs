@@ -15,11 +15,11 @@ const letter = { name: "Letter", paperWidth: 8.5, paperHeight: 11 };
 const a4 = { name: "A4", paperWidth: 8.27, paperHeight: 11.69 };
 const town = { code: "6725-3632-7656-39DE", locked: [], total: "$1,444.40" };
 
-// A lock adds a badge to its line, so this is as tall as a sheet gets.
+// A lock adds a badge to its line, so this is as tall as a sheet gets. No chart has closer gears.
 const allLocked = {
-  code: "4456-5455-4332-3628",
+  code: "4456-5488-6332-36A3",
   locked: "frame fork wheels tires brakes crankset cassette derailleur levers handlebar saddle extras".split(" "),
-  total: "$2,911.10",
+  total: "$3,326.68",
 };
 
 async function print(tab, { paperWidth, paperHeight }, { landscape = false, margin = 0.4 } = {}) {

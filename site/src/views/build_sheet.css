@@ -26,6 +26,12 @@ h2 { font-size: 1.3rem }
 }
 
 @media print {
+  /* A grid wouldn't make room for what a page break adds to the table, such as its head again. */
+  .sheet { display: block }
   header button { display: none }
-  .portrait { display: block; width: 10cm; margin-inline: auto }
+  .portrait { display: block; width: min(10cm, 100%); margin: 0.5rem auto; break-inside: avoid }
+
+  /* On a touch screen the rows are tall enough for a finger, which is too tall for one page. */
+  .sheet :global(:is(tr, th, td)) { height: 2rem; padding-block: 0 }
+  .sum { margin-block: 0 0.75rem; break-inside: avoid; break-before: avoid }
 }

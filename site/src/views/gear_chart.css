@@ -77,4 +77,12 @@ h2 { font-size: 1.3rem }
 @media print {
   .gears { break-inside: avoid }
   .pace, .engaged, .key span { display: none }
+
+  /* On paper the chart always lies across, so it shrinks until the closest gears don't touch. */
+  .ladder { --unit: min(1rem, 2.1cqw) }
+  .rung { grid-template-columns: calc(4.75 * var(--unit)) 1fr }
+  .rung h3 { font-size: calc(0.85 * var(--unit)); line-height: calc(1.7 * var(--unit)) }
+  .track::before { top: calc(0.8 * var(--unit)) }
+  .gear b { width: calc(1.7 * var(--unit)); height: calc(1.7 * var(--unit)); font-size: calc(0.78 * var(--unit)) }
+  .gear small { font-size: calc(0.72 * var(--unit)) }
 }

@@ -15,5 +15,6 @@ code { padding: 0; background: none; font-size: 1.3rem; font-weight: 700; user-s
 .picture { border-radius: 10px; background: var(--paper) }
 
 @media print {
+  .share { break-inside: avoid }
   .share .row { display: none }
 }
