@@ -1,6 +1,7 @@
 // A bicycle that was only opened isn't the customer's work, so it isn't among their earlier ones.
+import random
 import test_tabs { BrowserTab, open_tab }
-import ./helpers { earlier, open_code, shown_code, start_from }
+import ./helpers { choose, earlier, lock, open_code, shown_code, start_from }
 
 with test_tabs
 
@@ -51,4 +52,92 @@ test "a save that doesn't say how it came about is my work" {
   tab.visit("/")
   open_code(tab, friends_codes[0])
   expect earlier(tab) == [plum_card]
+}
+
+type Look = code | undo | redo | reload | new_visit | link | showroom
+
+test "however two tabs look at codes, a full list of my own bicycles stays as it was" {
+  set_time_limit(300s)
+  var rng = random.new(each(1..=4))
+  tabs = [open_tab("/"), open_tab("/")]
+  for paint in ["Tomato", "Marigold", "Moss", "Seafoam", "Plum"] {
+    tabs[0].click(paint)
+    start_from(tabs[0], "Gravel explorer")
+  }
+
+  // This empties its history, so that Undo can't go back to the work itself.
+  tabs[0].reload()
+  mine = earlier(tabs[0])
+  expect mine.size == 5
+
+  looks = Look.all[..] + [Look.code, :code, :undo]
+  for _ in 0..30 {
+    (tab, written) = (tabs[rng.below(2)], friends_codes[rng.below(3)])
+    match looks[rng.below(looks.size)] {
+      :code => open_code(tab, written)
+      :undo => tab.press("ctrl+z")
+      :redo => tab.press("ctrl+shift+z")
+      :reload => tab.reload()
+      :new_visit => tab.visit("/")
+      :link => tab.visit("/?bike={written}")
+      :showroom => start_from(tab, "Town bike")
+    }
+
+    expect earlier(tab) == mine
+  }
+}
+
+type Change = part | size | paint | lock
+
+test "any change makes an opened bicycle mine, unless it's undone" {
+  set_time_limit(120s)
+  tab = open_tab("/")
+  open_code(tab, friends_codes[0])
+  tab.visit("/")
+  expect shown_code(tab) == friends_codes[0]
+  match each(Change.all) {
+    :part => choose(tab, "Saddle", "Perch Blade")
+    :size => tab.click("Large")
+    :paint => tab.click("Slate")
+    :lock => lock(tab, ["Frame"])
+  }
+
+  is_undone = each(false, true)
+  if is_undone { tab.click("Undo") }
+  tab.reload()
+  start_from(tab, "Town bike")
+  expect earlier(tab).size == (if is_undone { 0 } else { 1 })
+}
+
+test "the code of my oldest bicycle opens it as mine, though that pushes it off the list" {
+  set_time_limit(180s)
+  tab = open_tab("/")
+  for paint in ["Plum", "Tomato", "Marigold", "Moss", "Seafoam", "Cobalt"] {
+    start_from(tab, "Gravel explorer")
+    tab.click(paint)
+  }
+
+  open_code(tab, plum_code)
+  expect not earlier(tab).has(plum_card)
+  tab.reload()
+  open_code(tab, friends_codes[0])
+  expect earlier(tab)[0] == plum_card
+}
+
+test "a bicycle that one tab made stays mine, though another tab only opened the same one" {
+  (looker, maker) = (open_tab("/"), open_tab("/"))
+  open_code(looker, plum_code)
+  start_from(looker, "Town bike")
+  maker.click("Plum")
+  if each(true, false) { looker.click("Undo") } else { open_code(looker, plum_code) }
+  open_code(looker, friends_codes[0])
+  expect earlier(looker) == [plum_card]
+}
+
+test "picking the showroom bicycle whose code was just opened isn't a step" {
+  tab = open_with_plum()
+  open_code(tab, "6725-3632-7656-39DE")
+  start_from(tab, "Town bike")
+  tab.click("Undo")
+  expect shown_code(tab) == plum_code
 }

@@ -30,7 +30,7 @@ type Step =
   | reload
   | new_visit
 
-data Work { code: Text, locked: List<Text>, card: Text }
+data Work { code: Text, locked: List<Text>, card: Text, is_only_opened: Bool = false }
 
 fn work_in(tab: BrowserTab) -> Work {
   chosen = tab.texts(css(".finish [aria-label=Paint] span, .segmented [aria-pressed=true]"))
@@ -47,12 +47,47 @@ fn Model.save(edit self, step: Step, before: Work, after: Work) {
   is_replaced = step is :gravel | :town | :code | :pick or before.code != last.code
   is_from_showroom =
     last.locked.is_empty() and Fitting.all.any(it => it.gravel == last.code or it.town == last.code)
-  if after.code == last.code or not is_replaced or is_from_showroom { return }
+  is_still_saved = after.code == last.code and not after.is_only_opened
+  if is_still_saved or not is_replaced or is_from_showroom or last.is_only_opened { return }
 
   @listed.retain(other => other.code != last.code)
   @listed.insert(0, last)
   if @listed.size > 5 { _ = @listed.pop() }
 }
+
+// Whether each bicycle that a tab can reach by Undo and Redo was only opened, and the tab's save.
+data Trail { past: List<Bool> = [], now: Bool = false, future: List<Bool> = [], kept: Work? = none }
+
+fn Trail.follow(edit self, step: Step, is_mine: Bool) {
+  if step == :undo {
+    @future.push(replace(edit @now, @past.pop() else panic("there was nothing to undo")))
+  } else if step == :redo {
+    @past.push(replace(edit @now, @future.pop() else panic("there was nothing to redo")))
+  } else {
+    @past.push(replace(edit @now, step is :code | :link and not is_mine))
+    @future.clear()
+  }
+}
+
+fn Model.is_mine(self, written: Str, trail: Trail) -> Bool {
+  known = @listed + [@saved, trail.kept].filter_map(it => it)
+  known.any(work => work.code == written and not work.is_only_opened)
+}
+
+// A page starts from a save, and a link to another bicycle is a step away from that.
+fn Model.load(self, edit trail: Trail, shown: Work, has_link: Bool) {
+  first = if has_link and trail.kept is not none { copy trail.kept } else { copy @saved }
+  trail = Trail { now: first?.is_only_opened else false, kept: trail.kept }
+  if not has_link { return }
+
+  if (first?.code else @gravel_code()) == shown.code {
+    trail.kept = Work { ..shown, is_only_opened: trail.now }
+  } else {
+    trail.follow(:link, @is_mine(shown.code, trail))
+  }
+}
+
+fn Model.gravel_code(self) -> Text { (@size else Fitting.medium).gravel }
 
 fn Model.missed_size(self, tab: BrowserTab) -> Text {
   mine = @size else return ""
@@ -63,7 +98,7 @@ test "whatever two tabs do, a replaced bicycle is listed, and comes back as it w
   set_time_limit(300s)
   var rng = random.new(each(1..=6))
   tabs = [open_tab("/"), open_tab("/")]
-  var model = Model {}, has_edited = [false, false]
+  var model = Model {}, has_edited = [false, false], trails = [Trail {}, Trail {}]
 
   // Painting, sizing and locking come up more often, so that there's work to lose.
   steps = Step.all[..] + [Step.paint, :paint, :size, :lock, :lock, :pick]
@@ -101,12 +136,18 @@ test "whatever two tabs do, a replaced bicycle is listed, and comes back as it w
     if step == :town { expect after.code == fitting.town }
     if step is :code | :link { expect after.code == friends_code }
 
-    // Undo and Redo are only looking, until something has been changed since the page loaded.
+    edit trail = trails[turn]
     if step is :link | :reload | :new_visit {
       has_edited[turn] = false
-    } else if after != before and (has_edited[turn] or step is not :undo | :redo) {
-      has_edited[turn] = true
-      model.save(step, before, after)
+      model.load(edit trail, after, tab.address() != "/")
+    } else if after != before {
+      trail.follow(step, after.code == before.code or model.is_mine(after.code, trail))
+      current = Work { ..after, is_only_opened: trail.now }
+
+      // Undo and Redo are only looking, until something has been changed since the page loaded.
+      if step is not :undo | :redo { has_edited[turn] = true }
+      if has_edited[turn] { model.save(step, before, current) }
+      if has_edited[turn] or trail.past.is_empty() { trail.kept = current }
     }
 
     expect earlier(tabs[1 - turn]) == model.listed.map(work => work.card)
