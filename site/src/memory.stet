@@ -99,16 +99,23 @@ fn saved_locks(form: Saved, bike: Bike) -> List<Slot> {
   if last.bike == bike { last.locked } else { [] }
 }
 
+// A code doesn't say whose bicycle it is, but one that's saved or listed as work is the customer's.
+pub fn is_mine(bike: Bike) -> Bool {
+  @saved.read_again()
+  @replaced.read_again()
+  earlier.is_work_in([@saved.value, @saved_in_tab.value] + @replaced.value, bike)
+}
+
 // `changed_from` is the bicycle that `current` was made from, or none if it's a fresh start.
 pub fn keep(current: Bench, changed_from: Bike?) {
-  if make_way_for(current.bike, changed_from) { @saved.set(saved_form(current)) }
+  if make_way_for(current, changed_from) { @saved.set(saved_form(current)) }
   keep_in_tab(current)
   put_in_address(current.bike)
 }
 
 // Lists the saved bicycle if `next` replaces it, or reports it if it can't be opened. Returns false
 // if the browser refused to keep that, since saving over it would then lose it.
-fn make_way_for(next: Bike, changed_from: Bike?) -> Bool {
+fn make_way_for(next: Bench, changed_from: Bike?) -> Bool {
   // This tab may not have heard of another's save yet.
   @saved.read_again()
   last = bench_in(@saved.value) else return report(:local, shared_key)

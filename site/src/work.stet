@@ -21,7 +21,8 @@ task open_link {
     if linked == @session.bench.bike {
       memory.keep_in_tab(@session.bench)
     } else {
-      @session.start_from(linked, locked: memory.locks_for_link(linked))
+      locked = memory.locks_for_link(linked)
+      @session.start_from(linked, locked: locked, is_mine: memory.is_mine(linked))
     }
   }
 }
@@ -36,8 +37,9 @@ pub fn unlock(slots: [Slot]) { step((edit it) => it.unlock(slots)) }
 pub fn step_back() { retrace((edit it) => it.step_back()) }
 pub fn step_forward() { retrace((edit it) => it.step_forward()) }
 
-pub fn start_from(other: Bike, locked: [Slot]) {
-  step((edit it) => it.start_from(other, locked: locked), is_fresh_start: true)
+pub fn start_from(other: Bike, locked: [Slot], is_from_code: Bool) {
+  is_mine = not is_from_code or memory.is_mine(other)
+  step((edit it) => it.start_from(other, locked: locked, is_mine: is_mine), is_fresh_start: true)
 }
 
 // Takes a step, and saves the bench if that changed it.

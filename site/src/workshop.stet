@@ -105,9 +105,9 @@ pub fn set_size(size: FrameSize) {
   _ = work.change_to(Build { ..@bike, size })
 }
 
-pub fn start_from(other: Bike, locked: [Slot] = []) {
+pub fn start_from(other: Bike, locked: [Slot] = [], is_from_code: Bool = false) {
   close_clash()
-  work.start_from(other, locked)
+  work.start_from(other, locked, is_from_code)
 }
 
 pub fn step_back() {

@@ -9,12 +9,19 @@ import ./swaps { shortest_chains }
 import ./swaps_spec { distance, lists_its_changes }
 
 // Since `bike` is a Bike, what's on the bench is compatible at every moment.
-pub type Bench { pub readonly bike: Bike, pub readonly locked: List<Slot> }
+pub type Bench {
+  pub readonly bike: Bike,
+  pub readonly locked: List<Slot>,
+  // It came from a code or a link, and the customer has done nothing to make it their own work.
+  pub readonly is_only_opened: Bool,
+}
+  claim if @is_only_opened { @locked.is_empty() }
 
-pub fn Bench.new(bike: Bike, locked: [Slot] = []) -> Bench {
+pub fn Bench.new(bike: Bike, locked: [Slot] = [], is_only_opened: Bool = false) -> Bench {
   claim result.bike == bike and result.locked == locked
+  claim result.is_only_opened == (is_only_opened and locked.is_empty())
 
-  Bench { bike, locked }
+  Bench { bike, locked, is_only_opened: is_only_opened and locked.is_empty() }
 }
 
 pub fn Bench.is_locked(self, slot: Slot) -> Bool { @locked.has(slot) }
@@ -25,8 +32,13 @@ pub fn Bench.set_locked(edit self, slot: Slot, is_locked: Bool) {
     other == slot or @locked.has(other) == (old @locked).has(other)
   }
 
+  claim @is_only_opened == (old @is_only_opened and not is_locked)
+
   @locked.retain(other => other != slot)
-  if is_locked { @locked.push(slot) }
+  if is_locked {
+    @locked.push(slot)
+    @is_only_opened = false
+  }
 }
 
 // Whether the bicycle may become `build`.
@@ -42,8 +54,10 @@ pub fn Bench.change_to(edit self, build: Build) -> Bool {
   claim result == old @allows(build)
   claim @bike == (if result { build } else { old @bike }) and @locked == old @locked
   claim every slot in @locked { @bike.part(slot) == (old @bike).part(slot) }
+  claim @is_only_opened == (old @is_only_opened and @bike == old @bike)
 
   if not @allows(build) { return false }
+  if build != @bike { @is_only_opened = false }
   @bike = build
   true
 }

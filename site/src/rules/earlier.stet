@@ -11,8 +11,21 @@ const max_listed = 5
 
 // Whether `last` joins the list when `next` is saved over it. `changed_from` is what the tab had
 // before a change, an Undo or a Redo, and is none if `next` is from the Showroom or a code.
-pub fn joins(last: Bench, next: Bike, changed_from: Bike?) -> Bool {
-  next != last.bike and changed_from != last.bike and not is_from_showroom(last)
+pub fn joins(last: Bench, next: Bench, changed_from: Bike?) -> Bool {
+  // What was only opened takes nobody's place, and opening it doesn't lose the work that was saved.
+  claim if last.is_only_opened { not result }
+  claim if next.is_only_opened and changed_from is none and not last.is_only_opened {
+    result or is_from_showroom(last)
+  }
+
+  is_still_saved = next.bike == last.bike and not next.is_only_opened
+  has_work = not last.is_only_opened and not is_from_showroom(last)
+  has_work and not is_still_saved and changed_from != last.bike
+}
+
+// Whether any of these saves has `bike` as the customer's own work.
+pub fn is_work_in(forms: [Saved], bike: Bike) -> Bool {
+  forms.any(form => bench_in(form) is some(kept) and kept.bike == bike and not kept.is_only_opened)
 }
 
 // Whether it's one of the Showroom's in any size, and so has no work in it to lose.

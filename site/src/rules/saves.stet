@@ -4,14 +4,18 @@ import ../catalog/parts { Slot }
 import ./bench { Bench }
 import ./code
 
-pub data Saved { code: Text = "", locked: List<Text> = [] }
+pub data Saved { code: Text = "", locked: List<Text> = [], is_only_opened: Bool = false }
 pub Saved is Json
 
 pub fn saved_form(current: Bench) -> Saved {
-  // It reads back as the same bicycle, with every one of its locks.
+  // It reads back as the same bicycle, with every one of its locks, and as work or not.
   claim bench_in(result) == current
 
-  Saved { code: code.encode(current.bike), locked: names_of(current.locked) }
+  Saved {
+    code: code.encode(current.bike),
+    locked: names_of(current.locked),
+    is_only_opened: current.is_only_opened,
+  }
 }
 
 fn names_of(slots: [Slot]) -> List<Text> {
@@ -26,7 +30,7 @@ fn slots_named(names: [Text]) -> List<Slot> { names.filter_map(name => Slot.from
 
 pub fn bench_in(form: Saved) -> Bench? {
   bike = code.decode(form.code) catch _ { return none }
-  Bench(bike, locked: slots_named(form.locked))
+  Bench(bike, locked: slots_named(form.locked), is_only_opened: form.is_only_opened)
 }
 
 // The code in a save that can't be opened, or "" if it has no code. It's none if the save opens.

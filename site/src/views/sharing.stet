@@ -59,7 +59,7 @@ pub view OpenDialog(on.close) {
       return
     }
 
-    workshop.start_from(bike)
+    workshop.start_from(bike, is_from_code: true)
     on.close()
   }
 
