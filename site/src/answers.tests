@@ -1,6 +1,7 @@
 // When a tap puts something else in the shelf's place, its answer is in view, clear of the drawing.
+import random
 import test_tabs { BrowserTab, css, wait }
-import ./helpers { choose, open_phone }
+import ./helpers { choose, open_phone, set_needs }
 
 with test_tabs
 
@@ -41,4 +42,67 @@ test "tapping the drawing from the end of a long shelf shows the top of that par
   tab.tap(css(".stage [data-layer=saddle]"))
   expect tab.texts(css(".shelf .fitted")) == ["Fitted: Perch All-Day"]
   expect is_in_view(tab, ".shelf h2", height) and is_in_view(tab, ".shelf .fitted", height)
+}
+
+// Whichever of these is there: the fitted part, the first offer's top, or a sentence and its
+// button.
+const answer = ".shelf .fitted, .offer:first-of-type > header, .blocked"
+
+// Each control that can change what's in the shelf's place. The lower ones need the most scrolling.
+const controls: List<Text> = [
+  ".slots [role=tab]:nth-of-type(2)",
+  ".slots [role=tab]:nth-of-type(4)",
+  ".stage [data-layer=saddle]",
+  ".shelf li:nth-child(1) .part",
+  ".shelf li:nth-last-child(3) .part",
+  ".shelf li:last-child .part",
+  ".meet",
+  ".clash > header button",
+  ".offer:first-of-type .swap:first-child button",
+  ".offer:last-child .swap:last-child button",
+  ".offer:last-child footer button",
+  ".blocked button",
+]
+
+fn in_shelfs_place(tab: BrowserTab) -> List<Text> {
+  tab.texts(css(".drawer h2, .drawer .swap strong, .blocked"))
+}
+
+test "whatever a tap puts in the shelf's place, and from wherever, its answer is in view" {
+  set_time_limit(300s)
+  (width, height, seed) = each((390, 844, 1), (320, 640, 2), (844, 390, 3), (667, 375, 4))
+  var rng = random.new(seed)
+  tab = open_phone(width: width, height: height)
+  set_needs(tab, "2400", "Steep")
+
+  var tapped = List<Text>(), unanswered = List<Text>()
+  for _ in 0..30 {
+    // Those that have been tapped least come first, so that every one gets a turn.
+    var choices = controls.filter(it => tab.count(css(it)) == 1)
+    rng.shuffle(edit choices)
+    control = choices.min_by(it => tapped.count(other => other == it)) else panic("there are tabs")
+    before = in_shelfs_place(tab)
+    scroll_to(
+      tab,
+      if control.starts_with(".stage") { ".drawer > * > :last-child" } else { control },
+      height,
+    )
+    tab.tap(css(control))
+    tapped.push(control)
+    if in_shelfs_place(tab) != before and not is_in_view(tab, answer, height) {
+      unanswered.push(control)
+    }
+  }
+
+  expect unanswered == [] and controls.filter(it => not tapped.has(it)) == []
+}
+
+test "an answer is still in view once the tap has set a budget that pushes it down" {
+  set_time_limit(120s)
+  (width, height) = each((390, 844), (844, 390))
+  tab = open_phone(width: width, height: height)
+  tab.type("Hills", "Steep")
+  tab.type("Budget", "lots")
+  tab.tap(css(each(".meet", ".stage [data-layer=saddle]", ".shelf li:nth-child(1) .part")))
+  expect tab.count(css(".needs .alert")) == 1 and is_in_view(tab, answer, height)
 }
