@@ -17,14 +17,15 @@
 @media screen and (max-width: 56rem) {
   :root {
     --stage-height: min(66vw, 34svh);
+    --drawing-bottom: calc(var(--stage-height) + 0.5rem);
     /* This keeps whatever is scrolled to from ending up under the drawing. */
-    scroll-padding-top: calc(var(--stage-height) + 1.25rem);
+    scroll-padding-top: calc(var(--drawing-bottom) + 0.75rem);
   }
 }
 
 /* A phone that's held sideways has the drawing beside the rest, so it can have the full height. */
 @media screen and (34rem < width <= 56rem) and (height <= 30rem) {
-  :root { --stage-height: calc(100svh - 5.75rem); scroll-padding-top: 0.75rem }
+  :root { --stage-height: calc(100svh - 5.75rem); --drawing-bottom: 0px }
 }
 
 /* The paper is no larger for a browser that's set to larger text. */

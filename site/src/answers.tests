@@ -73,7 +73,7 @@ test "whatever a tap puts in the shelf's place, and from wherever, its answer is
   (width, height, seed) = each((390, 844, 1), (320, 640, 2), (844, 390, 3), (667, 375, 4))
   var rng = random.new(seed)
   tab = open_phone(width: width, height: height)
-  set_needs(tab, "2400", "Steep")
+  set_needs(tab, "1500", "Steep")
 
   var tapped = List<Text>(), unanswered = List<Text>()
   for _ in 0..30 {

@@ -19,6 +19,9 @@ pub var wanted: Part? = none
 // Whether Meet my needs was pressed, and its answer hasn't been put away.
 var has_asked = false
 
+// Whether a control has changed what's in the shelf's place, and that has yet to be scrolled to.
+pub var has_new_answer = false
+
 // Which offer is drawn. If none is, the clash itself is drawn.
 pub var preview_index: Int? = none
 
@@ -56,25 +59,37 @@ pub fn meet_needs() {
   close_clash()
   @has_asked = true
   @focused_part = none
+  @has_new_answer = true
 }
 
 pub fn open_shelf(slot: Slot) {
   close_offers()
   @open_slot = slot
   @focused_part = none
+  @has_new_answer = true
 }
 
 pub fn choose(part: Part) {
   close_offers()
-  if not work.change_to(@bike.with_part(part)) { @wanted = part }
+  if work.change_to(@bike.with_part(part)) { return }
+
+  @wanted = part
+  @has_new_answer = true
 }
+
+pub fn note_answer_shown() { @has_new_answer = false }
 
 pub fn note_focus(part: Part?) { @focused_part = part }
 
 pub fn preview(index: Int?) { @preview_index = index }
 
 pub fn accept(offer: Offer) {
-  if work.change_to(offer.chain.outcome) { close_offers() }
+  if work.change_to(offer.chain.outcome) { return_to_shelf() }
+}
+
+pub fn return_to_shelf() {
+  close_offers()
+  @has_new_answer = true
 }
 
 pub fn close_offers() {
@@ -89,13 +104,19 @@ fn close_clash() {
 }
 
 pub fn lock(slot: Slot) {
-  @preview_index = none
+  rethink_offers()
   work.lock(slot)
 }
 
 pub fn unlock(slots: [Slot]) {
-  @preview_index = none
+  rethink_offers()
   work.unlock(slots)
+}
+
+// Any offers that are showing follow the locks.
+fn rethink_offers() {
+  @preview_index = none
+  if @wanted is not none or @is_meeting_needs { @has_new_answer = true }
 }
 
 pub fn set_paint(paint: Paint) { _ = work.change_to(Build { ..@bike, paint }) }

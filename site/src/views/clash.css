@@ -37,6 +37,9 @@ small { display: block; font-size: 0.78rem; line-height: 1.35 }
   border-radius: 10px;
 }
 
+/* What's scrolled to is an offer's heading, so this brings its first lines along. */
+.offer header { scroll-margin-bottom: 8svh }
+
 .offer.previewed { border-color: var(--primary); box-shadow: 0 0 0 1px var(--primary) }
 .offer footer { padding-top: 0.6rem; border-top: 1px dashed var(--border) }
 .new-frame, .no-way { padding: 0.35rem 0.6rem; border-radius: 7px; background: var(--warning-soft); font-size: 0.85rem }
@@ -63,6 +66,7 @@ small { display: block; font-size: 0.78rem; line-height: 1.35 }
   border: 1px dashed var(--border);
   border-radius: 10px;
   text-align: center;
+  scroll-margin-bottom: 0.5rem;
 }
 
 .blocked button { height: auto; white-space: normal }

@@ -16,8 +16,6 @@ import ./figures { Figures }
 import ./your_needs { Standing }
 
 pub view Clash(part: Part) {
-  task come_into_view { Window.scroll_into_view("wanted") }
-
   <div
     class="clash"
     id="clash"
@@ -30,7 +28,7 @@ pub view Clash(part: Part) {
   >
     <header>
       <h2 id="wanted"><small class="muted">"What it takes to fit "</small>{part.title()}</h2>
-      <button class="small" on.click={workshop.close_offers()}>"Never mind"</button>
+      <button class="small" on.click={workshop.return_to_shelf()}>"Never mind"</button>
     </header>
     <Problems/>
     if workshop.offered.is_empty() {
@@ -60,7 +58,7 @@ view Problems() {
 view LocksInTheWay(part: Part) {
   slots = workshop.bench.locks_against(part)
 
-  <div class="blocked">
+  <div class="blocked" id="answer">
     <Icon name={icons.lock}/>
     <p>"There's no way to fit it that keeps everything you've locked."</p>
     <button on.click={unlock_for(part, slots)}>"Unlock the {names_of(slots)}"</button>
@@ -98,7 +96,7 @@ pub view NeedsOffer() {
 }
 
 fn leave_needs_offer() {
-  workshop.close_offers()
+  workshop.return_to_shelf()
   Window.focus("needs")
 }
 
@@ -107,7 +105,7 @@ view NoBicycle() {
     advice_for(workshop.bench, customer.needs)
   with_locks = if workshop.bench.locked.is_empty() { "" } else { " with these locks" }
 
-  <div class="blocked">
+  <div class="blocked" id="answer">
     <p><strong>"No bicycle meets your needs{and_locks()}."</strong></p>
     if least_budget is some(least) {
       <p>"The least budget that would do{with_locks} is "<b>{wording.dollars(least)}</b>"."</p>
@@ -150,7 +148,7 @@ view OfferCard(index: Int, offer: Offer) {
   is_previewed = workshop.preview_index == index
 
   <section class="offer" class.previewed={is_previewed} aria-label={heading(offer.merit)}>
-    <header>
+    <header id={if index == 0 { "answer" } else { none }}>
       <h3>{heading(offer.merit)}</h3>
       <button
         class="small ghost"

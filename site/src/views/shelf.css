@@ -52,6 +52,7 @@
   top: -0.9rem;
   z-index: 1;
   margin: 0 -0.9rem 2px;
+  scroll-margin-top: -2.25rem;
   padding: 0.35rem 0.9rem;
   background: var(--card);
   color: var(--primary-text);
@@ -91,5 +92,6 @@
 
 @media (max-width: 56rem) {
   .catalog, .drawer > :global(*) { overflow: visible }
-  .fitted { position: static; scroll-margin-bottom: 0.5rem }
+  .fitted { top: var(--drawing-bottom); scroll-margin-block: -0.75rem 0.5rem }
+  .part { scroll-margin-top: 1.5rem }
 }

@@ -11,6 +11,28 @@ import ./clash { Clash, NeedsOffer }
 import ./figures { Figures }
 
 pub view Catalog() {
+  task show_answer {
+    run while workshop.has_new_answer
+
+    // The press may yet set a budget, whose figures push the catalog down on a phone.
+    await press.wait_out()
+    await next_draw()
+
+    (heading, answer) = if workshop.wanted is not none {
+      ("wanted", "answer")
+    } else if workshop.is_meeting_needs {
+      ("needs-offer-title", "answer")
+    } else {
+      ("shelf-title", "fitted")
+    }
+
+    // A shelf that comes back goes to the part that was chosen. The answer is last, since there
+    // may not be room for both.
+    if workshop.wanted is not none or workshop.focused_part is none { Window.scroll_into_view(heading) }
+    Window.scroll_into_view(answer)
+    workshop.note_answer_shown()
+  }
+
   <aside class="catalog panel" aria-label="Catalog">
     <tabs.Tabs
       id="slots"
@@ -18,7 +40,7 @@ pub view Catalog() {
       aria-label="Kinds of part"
       items={Slot.all.map(slot => some(slot))}
       selected={if workshop.is_meeting_needs { none } else { some(workshop.open_slot) }}
-      on.select={if value is some(slot) { open_shelf(slot) }}
+      on.select={if value is some(slot) { workshop.open_shelf(slot) }}
     >
       view label(item) {
         slot = item else return
@@ -40,19 +62,10 @@ pub view Catalog() {
   </aside>
 }
 
-// On a phone, the figures for the needs can push a shelf's top out of the window.
-action open_shelf(slot: Slot) {
-  restart if running
-
-  workshop.open_shelf(slot)
-  await press.wait_out()
-  Window.scroll_into_view("fitted")
-}
-
 view Shelf(slot: Slot) {
   <div class="shelf">
     <header>
-      <hgroup><h2>{slot.title}</h2><p class="muted">{slot.about}</p></hgroup>
+      <hgroup><h2 id="shelf-title">{slot.title}</h2><p class="muted">{slot.about}</p></hgroup>
       <LockButton slot={slot}/>
     </header>
     <p class="fitted" id="fitted">"Fitted: "<strong>{workshop.bike.part(slot).title()}</strong></p>

@@ -80,7 +80,6 @@ pub view YourNeeds() {
 fn meet_needs() {
   workshop.meet_needs()
   Window.focus("needs-offer")
-  Window.scroll_into_view("needs-offer-title")
 }
 
 fn written_budget() -> Text { wording.dollars(customer.needs.budget else return "") }
