@@ -1,5 +1,6 @@
 import test_tabs { BrowserTab, css, open_tab, role }
-import ./helpers { choose, fitted, open_at_size, open_code, sheet_titles, start_from, total }
+import ./helpers { choose, fitted, in_offer, open_at_size, open_code, sheet_titles, shown_code }
+import ./helpers { start_from, total }
 
 with test_tabs
 
@@ -26,6 +27,23 @@ test "a clash is explained, and nothing changes until an offer is taken" {
   expect fitted(tab) == ["Albatross Tourer"]
   tab.click(role(:tab, "Fork"))
   expect fitted(tab) == ["Anvil Touring Disc"]
+}
+
+test "small tires call for a new frame because of the cranks, and not the fenders" {
+  (heading, code, sum) = each(
+    ("Closest match", "9ECF-4533-2344-34VF", "$1,876.90"),
+    ("Costs less", "9ECF-4533-2342-34T9", "$1,687.90"),
+  )
+
+  tab = open_tab("/")
+  start_from(tab, "World tourer")
+  choose(tab, "Tires", "Corgi 50")
+  row = in_offer(tab, heading, ".swap strong").find("Wren Mini Velo") else panic("it isn't offered")
+  expect in_offer(tab, heading, ".swap small")[row]
+    == "These tires hold the cranks 177 mm up, and the pedals need 260 mm to clear the road."
+
+  tab.click(css(".offer[aria-label='{heading}'] footer button"))
+  expect shown_code(tab) == code and total(tab) == sum
 }
 
 test "the offer that's pressed is the one that's made, whichever is previewed" {
