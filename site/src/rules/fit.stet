@@ -100,22 +100,32 @@ pub fn bracket_height(build: Build) -> Int {
 pub fn fork_shortfall(build: Build) -> Int { max(build.frame.fork_length - build.fork.length, 0) }
 
 // How close the derailleur can hang to the road. A cog's radius is about 2 mm for each tooth.
-fn derailleur_height(build: Build) -> Int {
+pub fn derailleur_height(build: Build) -> Int {
   build.tires.radius() - 2 * build.cassette.largest() - derailleur_body - build.derailleur.cage
 }
 
-pub fn spare_in_frame(build: Build) -> Int {
-  spare_room(build, build.frame.max_width, build.frame.max_radius)
+// What's left beside and above the tire. Either is negative if the tire rubs there.
+pub data Room { beside: Int, above: Int }
+
+fn Room.least(self) -> Int { min(@beside, @above) }
+
+pub fn spare_in_frame(build: Build) -> Int { room_in_frame(build).least() }
+pub fn spare_in_fork(build: Build) -> Int { room_in_fork(build).least() }
+
+pub fn room_in_frame(build: Build) -> Room {
+  room_left(build, build.frame.max_width, build.frame.max_radius)
 }
 
-pub fn spare_in_fork(build: Build) -> Int {
-  spare_room(build, build.fork.max_width, build.fork.max_radius)
+pub fn room_in_fork(build: Build) -> Room {
+  room_left(build, build.fork.max_width, build.fork.max_radius)
 }
 
-// The room that's left beside or above the tire, whichever is less. It's negative if the tire rubs.
-fn spare_room(build: Build, max_width: Int, max_radius: Int) -> Int {
+fn room_left(build: Build, max_width: Int, max_radius: Int) -> Room {
   fenders = if build.extras.has_fenders { fender_room } else { 0 }
-  min(max_width - build.tires.width, max_radius - build.tires.radius()) - fenders
+  Room {
+    beside: max_width - build.tires.width - fenders,
+    above: max_radius - build.tires.radius() - fenders,
+  }
 }
 
 // The rest is what must never happen to a rider. It's said from the catalog's own figures, with

@@ -34,7 +34,9 @@ pub fn offers_for(build: Build, held: [Slot]) -> List<Offer> {
   }
 
   if another_way(offers, build, held) is some(offer) { offers.push(offer) }
-  offers
+
+  // This comes last, since the order of the first offer's swaps decides which part another keeps.
+  offers.map(offer => Offer { ..offer, chain: reasons.with_true_reasons(offer.chain, build) })
 }
 
 // The way to mend `build` and meet the needs that leaves it most as it is.

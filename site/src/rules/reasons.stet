@@ -1,11 +1,34 @@
-// Puts the swaps that lead to a bicycle in an order in which each has a reason.
+// Puts the swaps that lead to a bicycle in an order in which each has a reason, which is a fault
+// that it helps to mend.
+import ../catalog/parts { Part }
 import ./build { Build }
 import ./faults { Fault, faults_in }
+import ./fit { Room, Rule }
 import ./gears
 import ./needs { Needs }
 import ./sheet
 import ./swaps { Chain, Swap }
 import ./swaps_spec { distance, lists_its_changes }
+
+// The search gives a swap the clash that led it to that slot, which another swap may be what mends.
+// If it has done that, the same swaps are put in another order.
+pub fn with_true_reasons(chain: Chain, build: Build) -> Chain {
+  proved require lists_its_changes(chain, build)
+  proved require chain.swaps.size == distance(build, chain.outcome)
+  claim result.outcome == chain.outcome and result.swaps.size == chain.swaps.size
+  claim lists_its_changes(result, build)
+
+  var so_far = build
+  for swap in chain.swaps {
+    if swap.reason is :clash(rule) and help(rule, swap.part, so_far, chain.outcome) == :no_help {
+      return Chain { ..chain, swaps: swaps_toward(chain.outcome, build, Needs {}) }
+    }
+
+    so_far = so_far.with_part(swap.part)
+  }
+
+  chain
+}
 
 // `goal` has no faults, and is the nearest such build to `build`. So there's a fault at every step
 // short of it, or the build at that step would be nearer.
@@ -27,7 +50,7 @@ fn next_swap(goal: Build, build: Build, wanted: Needs) -> Swap? {
 
   reason = try faults_in(build, wanted).min_by(turn)
   parts = reason.slots().map(slot => goal.part(slot)).filter(part => not build.has(part))
-  Swap { part: try parts.min_by(part => extent(reason, build.with_part(part))), reason }
+  Swap { part: try parts.min_by(part => extent(reason, part, build, goal)), reason }
 }
 
 // A clash follows the swap that caused it. The budget is last, since the others move the total.
@@ -37,11 +60,41 @@ table turn(fault: Fault) -> Int {
   :miss(:budget) => 2
 }
 
-// A measure of the fault, which a swap that helps brings down.
-fn extent(fault: Fault, build: Build) -> F64 {
+// A measure of the fault once `part` is fitted, which is least for the swap that helps most.
+fn extent(fault: Fault, part: Part, build: Build, goal: Build) -> F64 {
   match fault {
-    :clash(rule) => if rule.holds(build) { 0.0 } else { 1.0 }
-    :miss(:hills) => gears.lowest_meters(build)
-    :miss(:budget) => F64(sheet.total(build).units)
+    :clash(rule) => F64(Int(help(rule, part, build, goal)))
+    :miss(:hills) => gears.lowest_meters(build.with_part(part))
+    :miss(:budget) => F64(sheet.total(build.with_part(part)).units)
   }
+}
+
+// What a swap does for a clash, from the most to the least.
+type Help = mends | shares_the_mending | no_help
+
+fn help(rule: Rule, part: Part, build: Build, goal: Build) -> Help {
+  next = build.with_part(part)
+  if rule.holds(next) { return :mends }
+
+  is_needed = not rule.holds(goal.with_part(build.part(part.slot())))
+  if is_needed and is_eased(rule, build, next) { :shares_the_mending } else { :no_help }
+}
+
+// Whether the figure that the clash is worded with gets better. Only a rule about three parts can
+// take two swaps, since the part that caused a clash stays.
+fn is_eased(rule: Rule, was: Build, now: Build) -> Bool {
+  match rule {
+    :frame_clearance => has_more_room(fit.room_in_frame(was), fit.room_in_frame(now))
+    :fork_clearance => has_more_room(fit.room_in_fork(was), fit.room_in_fork(now))
+    :pedal_clearance => fit.bracket_height(now) > fit.bracket_height(was)
+    :chain_slack =>
+      now.derailleur.capacity - fit.slack(now) > was.derailleur.capacity - fit.slack(was)
+    :derailleur_clearance => fit.derailleur_height(now) > fit.derailleur_height(was)
+    else => false
+  }
+}
+
+// A tire that's both too wide and too tall is said to be too wide.
+fn has_more_room(was: Room, now: Room) -> Bool {
+  if was.beside < 0 { now.beside > was.beside } else { now.above > was.above }
 }

@@ -1,9 +1,8 @@
 // Each swap's reason is a clash or a need that this very swap helps to mend.
 import random
-import ../catalog/parts { Part, Slot }
+import ../catalog/parts { Slot }
 import ../catalog/standards { Usd }
 import ./code
-import ./fit { Rule }
 import ./needs { Budget, Hills }
 import ./offers { offer_for_needs, offers_for }
 import ./starters { Starter }
