@@ -29,6 +29,7 @@ pub fn Session.new(first: Bench) -> Session {
 pub fn Session.change_to(edit self, build: Build) -> Bool {
   claim result == (old @bench).allows(build)
   claim @bench.bike == (if result { build } else { old @bench.bike })
+  claim @bench.is_only_opened == (old @bench.is_only_opened and @bench.bike == old @bench.bike)
 
   var next = copy @bench
   is_allowed = next.change_to(build)
@@ -38,6 +39,7 @@ pub fn Session.change_to(edit self, build: Build) -> Bool {
 
 pub fn Session.lock(edit self, slot: Slot) {
   claim @bench.bike == old @bench.bike and @bench.locked.has(slot)
+  claim not @bench.is_only_opened
 
   var next = copy @bench
   next.set_locked(slot, true)
