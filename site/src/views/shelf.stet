@@ -26,9 +26,11 @@ pub view Catalog() {
       ("shelf-title", "fitted")
     }
 
-    // A shelf that comes back goes to the part that was chosen. The answer is last, since there
-    // may not be room for both.
-    if workshop.wanted is not none or workshop.focused_part is none { Window.scroll_into_view(heading) }
+    // A shelf that comes back after a clash stays at the part that was chosen.
+    is_back_at_part = workshop.wanted is none and workshop.focused_part is not none
+    if not is_back_at_part { Window.scroll_into_view(heading) }
+
+    // This is last, since there may not be room for both.
     Window.scroll_into_view(answer)
     workshop.note_answer_shown()
   }
