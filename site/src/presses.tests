@@ -129,6 +129,10 @@ test "any press that leaves Budget ends as if the press came first, and then the
   }
 
   set_budget(careful, typed)
+
+  // A mouse that's left over a control would bring up its tooltip, in just the tab that didn't
+  // type.
+  for tab in [hasty, careful] { tab.hover(css("h1")) }
   wait(1s)
   expect hasty.screen() == careful.screen()
 }
