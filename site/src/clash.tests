@@ -1,6 +1,6 @@
 import test_tabs { BrowserTab, css, open_tab, role }
 import ./helpers { choose, fitted, in_offer, open_at_size, open_code, sheet_titles, shown_code }
-import ./helpers { start_from, total }
+import ./helpers { locked, start_from, total }
 
 with test_tabs
 
@@ -101,6 +101,35 @@ test "locking a part takes it out of the offers that are showing" {
   expect tab.count(css(".offer")) == 0
   tab.click("Unlock the cassette")
   expect tab.texts(css(".swap strong")) == ["Meridian 11–28"]
+}
+
+test "a preview outlasts a change of paint and size, which its offer then keeps" {
+  tab = open_at_size(1280, 800)
+  choose(tab, "Frame", "Albatross Tourer")
+  tab.click(css(".offer[aria-label='Closest match'] header button"))
+  tab.click("Plum")
+  tab.click("Large")
+  expect tab.texts(css(".caption .badge")) == ["Not fitted yet"]
+  expect shown_code(tab) == "4456-5455-4332-485C" and total(tab) == "$2,911.10"
+
+  tab.click("Make 2 swaps")
+  expect shown_code(tab) == "5646-5455-4332-4879" and total(tab) == "$2,497.05"
+  tab.click("Undo")
+  expect shown_code(tab) == "4456-5455-4332-485C"
+}
+
+test "a lock from an offer ends its preview, and one Undo lifts it and closes the clash" {
+  tab = open_at_size(1280, 800)
+  choose(tab, "Derailleur", "Meridian 11 Short")
+  tab.click(css(".offer[aria-label='Closest match'] header button"))
+  expect tab.texts(css(".caption .badge")) == ["Not fitted yet"]
+  tab.click("Keep my cassette")
+  expect tab.texts(css(".caption .badge")) == ["1 clash"] and locked(tab) == ["Cassette"]
+  expect tab.texts(css(".swap strong")) == ["Meridian Solo 52", "Meridian Solo 40"]
+
+  tab.click("Undo")
+  expect locked(tab) == [] and tab.count(css(".clash")) == 0
+  expect tab.texts(css(".shelf h2")) == ["Derailleur"]
 }
 
 test "a lock shows on the shelves that it narrows" {

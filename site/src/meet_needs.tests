@@ -1,7 +1,7 @@
 // Meet my needs, and the offer that it makes.
 import test_tabs { BrowserTab, css, open_tab, role }
 import ./helpers { choose, lock, locked, set_budget, set_needs, shown_code, standings }
-import ./helpers { start_from, total }
+import ./helpers { open_at_size, start_from, total }
 
 with test_tabs
 
@@ -128,6 +128,23 @@ test "Meet my needs takes a clash's place, and is about the bicycle that's fitte
 
   // The keyboard can still reach the shelves.
   expect tab.count(css("[role=tab][tabindex='0']")) == 1
+}
+
+test "the clash that Meet my needs replaced is gone, and Never mind returns to its shelf" {
+  tab = open_at_size(1280, 800)
+  (selected_tab, badge) = (css(".slots [aria-selected=true]"), css(".caption .badge"))
+  set_budget(tab, "2600")
+  choose(tab, "Tires", "Husky 26 × 4.8")
+  expect tab.texts(selected_tab) == ["Tires"] and tab.has_text(badge, "clash")
+
+  tab.click("Meet my needs")
+  expect tab.texts(css(".offer h3")) == ["Meets your needs"]
+  expect tab.count(selected_tab) == 0 and tab.count(badge) == 0
+  expect tab.count(css(".stage .pin")) == 0
+
+  tab.click("Never mind")
+  expect tab.texts(css(".shelf h2, .shelf .fitted")) == ["Tires", "Fitted: Terrier 40"]
+  expect shown_code(tab) == "4456-5455-4332-3628"
 }
 
 fn advice_in(tab: BrowserTab) -> List<Text> { tab.texts(css(".blocked > *")) }

@@ -1,7 +1,7 @@
 // A bicycle that was only opened isn't the customer's work, so it isn't among their earlier ones.
 import random
 import test_tabs { BrowserTab, open_tab }
-import ./helpers { choose, earlier, lock, open_code, shown_code, start_from }
+import ./helpers { choose, earlier, lock, locked, open_at_size, open_code, shown_code, start_from }
 
 with test_tabs
 
@@ -15,6 +15,7 @@ const friends_codes: List<Text> = [
   "5646-4533-2345-3848",
 ]
 
+const tomato_tourer_card = "Albatross Tourer | Tomato, size M | $2,379.70"
 const plum_code = "4456-5455-4332-384A"
 const plum_card = "Plover Gravel | Plum, size M | $2,911.10"
 
@@ -140,4 +141,43 @@ test "picking the showroom bicycle whose code was just opened isn't a step" {
   start_from(tab, "Town bike")
   tab.click("Undo")
   expect shown_code(tab) == plum_code
+}
+
+test "a lock makes an opened bicycle mine, and it stays mine once that's lifted" {
+  tab = open_at_size(1280, 800)
+  open_code(tab, friends_codes[0])
+  tab.click("Lock the frame")
+  expect locked(tab) == ["Frame"]
+  tab.click("Lock the frame")
+  tab.reload()
+  start_from(tab, "Town bike")
+  expect earlier(tab) == [tomato_tourer_card]
+}
+
+// Browsers already hold text like this, so its form can't change.
+test "a save says whether its bicycle was only opened" {
+  is_only_opened = each(true, false)
+  stored = "\{\"code\":\"5646-4533-2345-32W2\",\"locked\":[],\"is_only_opened\":{is_only_opened}}"
+  tab = open_at_size(1280, 800)
+  tab.store(:local, "bench", stored)
+  tab.visit("/")
+  expect shown_code(tab) == "5646-4533-2345-32W2"
+  start_from(tab, "Town bike")
+  expect earlier(tab) == (if is_only_opened { [] } else { [tomato_tourer_card] })
+}
+
+test "with a full list, the first code drops my oldest bicycle, and more codes drop no more" {
+  set_time_limit(180s)
+  tab = open_at_size(1280, 800)
+  for paint in ["Tomato", "Marigold", "Moss", "Seafoam", "Cobalt", "Plum"] {
+    start_from(tab, "Gravel explorer")
+    tab.click(paint)
+  }
+
+  newest = ["Plum", "Cobalt", "Seafoam", "Moss", "Marigold"]
+  for written in friends_codes[..3] {
+    open_code(tab, written)
+    expect shown_code(tab) == written
+    expect earlier(tab) == newest.map(paint => "Plover Gravel | {paint}, size M | $2,911.10")
+  }
 }

@@ -186,6 +186,29 @@ test "on a phone held sideways, the bicycle fills its panel, and stays beside a 
   expect not tab.overflows_horizontally(css("html, .needs, .drawer > *, .offer"))
 }
 
+test "Your needs is beside the drawing on just the screens that count as a phone held sideways" {
+  set_time_limit(120s)
+  (width, height, is_beside) = each(
+    (545, 480, true),
+    (896, 480, true),
+    (544, 480, false),
+    (896, 481, false),
+    (897, 480, false),
+  )
+
+  tab = open_phone(width: width, height: height)
+  (stage, needs) = (tab.bounding_box(css(".stage")), tab.bounding_box(css(".needs")))
+  expect (needs.x >= stage.x + stage.width) == is_beside
+  expect (needs.y >= stage.y + stage.height) == not is_beside
+}
+
+test "Zoom in is hidden on an upright phone, and on a small one that's held sideways" {
+  set_time_limit(120s)
+  (width, height, is_shown) =
+    each((390, 844, false), (800, 480, false), (801, 480, true), (768, 1024, true))
+  expect open_phone(width: width, height: height).is_visible("Zoom in") == is_shown
+}
+
 test "a wrong size is said just below the size buttons, which don't move for it" {
   set_time_limit(120s)
   (width, height) = each((320, 640), (844, 390), (1280, 800))

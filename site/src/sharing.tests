@@ -1,5 +1,5 @@
 import test_tabs { css, open_tab, role }
-import ./helpers { choose, open_code, sheet_titles, total }
+import ./helpers { choose, open_at_size, open_code, sheet_titles, shown_code, start_from, total }
 
 with test_tabs
 
@@ -25,6 +25,18 @@ test "a code opens its parts, and the sheet's prices add up to its total" {
   expect tab.texts(css(".sheet .sum > *")) == ["Total", "14.16 kg", "$2,379.70"]
   expect total(tab) == "$2,379.70"
   expect tab.is_visible("Albatross Tourer in Moss, size Medium")
+}
+
+test "the sheet can be sorted by price, which changes neither its total nor its code" {
+  tab = open_at_size(1280, 800)
+  start_from(tab, "Town bike")
+  tab.click(css(".sheet th:last-child button"))
+  expect tab.texts(css(".sheet tbody td:last-child")) == [
+    "$38.99", "$42.50", "$54.95", "$56.50", "$69.50", "$79.99", "$79.99", "$84.00", "$109.99",
+    "$149.00", "$289.00", "$389.99",
+  ]
+  expect tab.texts(css(".sheet .sum > :last-child")) == ["$1,444.40"] and total(tab) == "$1,444.40"
+  expect shown_code(tab) == "6725-3632-7656-39DE"
 }
 
 test "a copied code or link gives a friend the same bicycle, whatever they had locked" {
