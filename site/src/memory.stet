@@ -10,7 +10,7 @@ import ./catalog/parts { Slot }
 import ./rider
 import ./rules/bench { Bench }
 import ./rules/code
-import ./rules/earlier
+import ./rules/earlier { Arrival }
 import ./rules/fit { Bike }
 import ./rules/saves { Saved, bench_in, saved_form, unopened_code }
 import ./rules/starters { Starter }
@@ -99,27 +99,26 @@ fn saved_locks(form: Saved, bike: Bike) -> List<Slot> {
   if last.bike == bike { last.locked } else { [] }
 }
 
-// A code doesn't say whose bicycle it is, but one that's saved or listed as work is the customer's.
-pub fn is_mine(bike: Bike) -> Bool {
+// Whether the bicycle of a code or a link is only opened, going by all that's saved and listed.
+pub fn is_only_opened(bike: Bike) -> Bool {
   @saved.read_again()
   @replaced.read_again()
-  earlier.is_work_in([@saved.value, @saved_in_tab.value] + @replaced.value, bike)
+  earlier.is_only_opened(bike, [@saved.value, @saved_in_tab.value] + @replaced.value)
 }
 
-// `changed_from` is the bicycle that `current` was made from, or none if it's a fresh start.
-pub fn keep(current: Bench, changed_from: Bike?) {
-  if make_way_for(current, changed_from) { @saved.set(saved_form(current)) }
+pub fn keep(current: Bench, arrival: Arrival) {
+  if make_way_for(current, arrival) { @saved.set(saved_form(current)) }
   keep_in_tab(current)
   put_in_address(current.bike)
 }
 
 // Lists the saved bicycle if `next` replaces it, or reports it if it can't be opened. Returns false
 // if the browser refused to keep that, since saving over it would then lose it.
-fn make_way_for(next: Bench, changed_from: Bike?) -> Bool {
+fn make_way_for(next: Bench, arrival: Arrival) -> Bool {
   // This tab may not have heard of another's save yet.
   @saved.read_again()
   last = bench_in(@saved.value) else return report(:local, shared_key)
-  if not earlier.joins(last, next, changed_from) { return true }
+  if not earlier.joins(last, next, arrival) { return true }
 
   @replaced.change(it => it = earlier.with_newest(it, last))
   not @replaced.has_failed

@@ -3,6 +3,7 @@
 import ./catalog/parts { Slot }
 import ./memory
 import ./rules/build { Build }
+import ./rules/earlier { Arrival }
 import ./rules/fit { Bike }
 import ./rules/session { Session }
 
@@ -22,33 +23,41 @@ task open_link {
       memory.keep_in_tab(@session.bench)
     } else {
       locked = memory.locks_for_link(linked)
-      @session.start_from(linked, locked: locked, is_mine: memory.is_mine(linked))
+      @session.start_from(linked, locked: locked, is_only_opened: memory.is_only_opened(linked))
     }
   }
 }
 
 // Returns false if a clash or a lock forbids it.
-pub fn change_to(changed: Build) -> Bool { step((edit it) => it.change_to(changed)) }
+pub fn change_to(changed: Build) -> Bool { change((edit it) => it.change_to(changed)) }
 
-pub fn lock(slot: Slot) { step((edit it) => it.lock(slot)) }
+pub fn lock(slot: Slot) { change((edit it) => it.lock(slot)) }
 
-// These four can lift a lock, so app.stet lists the controls that may reach them.
-pub fn unlock(slots: [Slot]) { step((edit it) => it.unlock(slots)) }
+// These five can lift a lock, so app.stet lists the controls that may reach them.
+pub fn unlock(slots: [Slot]) { change((edit it) => it.unlock(slots)) }
 pub fn step_back() { retrace((edit it) => it.step_back()) }
 pub fn step_forward() { retrace((edit it) => it.step_forward()) }
 
-pub fn start_from(other: Bike, locked: [Slot], is_from_code: Bool) {
-  is_mine = not is_from_code or memory.is_mine(other)
-  step((edit it) => it.start_from(other, locked: locked, is_mine: is_mine), is_fresh_start: true)
+pub fn start_from(other: Bike, locked: [Slot]) {
+  step(:fresh_start, (edit it) => it.start_from(other, locked: locked))
+}
+
+pub fn open_code(other: Bike) {
+  is_only_opened = memory.is_only_opened(other)
+  step(:fresh_start, (edit it) => it.start_from(other, is_only_opened: is_only_opened))
+}
+
+fn change<R: Owned>(make_change: fn(edit Session) -> R) -> R {
+  step(:changed_from(@session.bench.bike), make_change)
 }
 
 // Takes a step, and saves the bench if that changed it.
-fn step<R: Owned>(make_change: fn(edit Session) -> R, is_fresh_start: Bool = false) -> R {
+fn step<R: Owned>(arrival: Arrival, make_change: fn(edit Session) -> R) -> R {
   before = copy @session.bench
   answer = make_change(edit @session)
   if @session.bench != before {
     @has_edited = true
-    memory.keep(@session.bench, if is_fresh_start { none } else { before.bike })
+    memory.keep(@session.bench, arrival)
   }
 
   answer
@@ -62,7 +71,7 @@ fn retrace(move: fn(edit Session)) {
   if @session.bench == before { return }
 
   if @has_edited {
-    memory.keep(@session.bench, before.bike)
+    memory.keep(@session.bench, :changed_from(before.bike))
   } else {
     is_back_at_own = not @session.history.can_undo()
     if is_back_at_own { memory.keep_in_tab(@session.bench) }

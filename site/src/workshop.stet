@@ -126,9 +126,14 @@ pub fn set_size(size: FrameSize) {
   _ = work.change_to(Build { ..@bike, size })
 }
 
-pub fn start_from(other: Bike, locked: [Slot] = [], is_from_code: Bool = false) {
+pub fn start_from(other: Bike, locked: [Slot]) {
   close_clash()
-  work.start_from(other, locked, is_from_code)
+  work.start_from(other, locked)
+}
+
+pub fn open_code(other: Bike) {
+  close_clash()
+  work.open_code(other)
 }
 
 pub fn step_back() {

@@ -1,4 +1,5 @@
-// The bicycles that have been saved over, newest first.
+// The bicycles that have been saved over, newest first. Only the customer's own work is listed, so
+// this also says which codes give a bicycle that's only opened.
 import json
 import ../catalog/parts { Slot }
 import ./bench { Bench }
@@ -9,23 +10,31 @@ import ./starters { Starter }
 
 const max_listed = 5
 
-// Whether `last` joins the list when `next` is saved over it. `changed_from` is what the tab had
-// before a change, an Undo or a Redo, and is none if `next` is from the Showroom or a code.
-pub fn joins(last: Bench, next: Bench, changed_from: Bike?) -> Bool {
+// How a tab came by the bench that it's saving. A fresh start is from the Showroom, the list or a
+// code. Anything else, even Undo or Redo, is a change to the bicycle that the tab had.
+pub type Arrival = fresh_start | changed_from(Bike)
+
+// Whether `last` joins the list when `next` is saved over it.
+pub fn joins(last: Bench, next: Bench, arrival: Arrival) -> Bool {
   // What was only opened takes nobody's place, and opening it doesn't lose the work that was saved.
   claim if last.is_only_opened { not result }
-  claim if next.is_only_opened and changed_from is none and not last.is_only_opened {
+  claim if next.is_only_opened and arrival == :fresh_start and not last.is_only_opened {
     result or is_from_showroom(last)
   }
 
-  is_still_saved = next.bike == last.bike and not next.is_only_opened
-  has_work = not last.is_only_opened and not is_from_showroom(last)
-  has_work and not is_still_saved and changed_from != last.bike
+  // There's no work in it to lose.
+  if last.is_only_opened or is_from_showroom(last) { return false }
+
+  // The work goes on in `next`.
+  if arrival == :changed_from(last.bike) { return false }
+
+  // Saving the same bicycle again loses nothing, unless it would then count as only opened.
+  next.bike != last.bike or next.is_only_opened
 }
 
-// Whether any of these saves has `bike` as the customer's own work.
-pub fn is_work_in(forms: [Saved], bike: Bike) -> Bool {
-  forms.any(form => bench_in(form) is some(kept) and kept.bike == bike and not kept.is_only_opened)
+// A code doesn't say whose bicycle it is. So `bike` is only opened, unless a save has it as work.
+pub fn is_only_opened(bike: Bike, forms: [Saved]) -> Bool {
+  forms.filter_map(bench_in).all(kept => kept.bike != bike or kept.is_only_opened)
 }
 
 // Whether it's one of the Showroom's in any size, and so has no work in it to lose.

@@ -58,16 +58,21 @@ pub fn Session.unlock(edit self, slots: [Slot]) {
 }
 
 // This isn't a swap but another bicycle, so the locks go with the old one.
-pub fn Session.start_from(edit self, other: Bike, locked: [Slot] = [], is_mine: Bool = true) {
+pub fn Session.start_from(
+  edit self,
+  other: Bike,
+  locked: [Slot] = [],
+  is_only_opened: Bool = false,
+) {
   claim @bench.bike == other and @bench.locked == locked
 
   // Opening the bicycle that's already here doesn't change whose work it is.
   claim @bench.is_only_opened
     == (locked.is_empty()
-      and if other == old @bench.bike { old @bench.is_only_opened } else { not is_mine })
+      and if other == old @bench.bike { old @bench.is_only_opened } else { is_only_opened })
 
-  is_only_opened = if other == @bench.bike { @bench.is_only_opened } else { not is_mine }
-  @step_to(Bench(other, locked: locked, is_only_opened: is_only_opened))
+  mark = if other == @bench.bike { @bench.is_only_opened } else { is_only_opened }
+  @step_to(Bench(other, locked: locked, is_only_opened: mark))
 }
 
 pub fn Session.step_back(edit self) { @history.undo(edit @bench) }

@@ -59,7 +59,7 @@ pub view OpenDialog(on.close) {
       return
     }
 
-    workshop.start_from(bike, is_from_code: true)
+    workshop.open_code(bike)
     on.close()
   }
 

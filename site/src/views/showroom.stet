@@ -15,7 +15,7 @@ pub view Showroom(on.close) {
   task catch_up { rider.read_size_again() }
 
   fn start_from(picked: Bench) {
-    workshop.start_from(picked.bike, locked: picked.locked)
+    workshop.start_from(picked.bike, picked.locked)
     on.close()
   }
 
