@@ -50,19 +50,19 @@ claim never uses memory.dismiss except [Notices]
 
 const config = site.Config { base: "./" }
 
-type Shortcut = undo | redo | close_offers
+type Shortcut = undo | redo | never_mind
 
 const commands = [
   shortcuts.Command { id: Shortcut.undo, label: "Undo", keys: "mod+z" },
   shortcuts.Command { id: Shortcut.redo, label: "Redo", keys: "mod+shift+z" },
-  shortcuts.Command { id: Shortcut.close_offers, label: "Never mind", keys: "escape" },
+  shortcuts.Command { id: Shortcut.never_mind, label: "Never mind", keys: "escape" },
 ]
 
 fn run(shortcut: Shortcut) {
   match shortcut {
     :undo => workshop.step_back()
     :redo => workshop.step_forward()
-    :close_offers => workshop.close_offers()
+    :never_mind => workshop.show_shelf()
   }
 }
 

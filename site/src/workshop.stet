@@ -8,16 +8,21 @@ import ./rules/fit { Bike }
 import ./rules/offers { Offer }
 import ./work
 
+// What's in the shelf's place. A clash is of a part that was chosen but can't go on yet.
+pub type ShelfPlace = shelf | clash(Part) | needs_offer
+
+// What a control last put there.
+var requested = ShelfPlace.shelf
+
+// The offer for the needs gives way to the shelf as soon as they're met.
+pub live shelf_place: ShelfPlace = if @is_request_stale { :shelf } else { @requested }
+live is_request_stale = @requested == :needs_offer and not @misses_a_need
+
+// The shelf that's showing, or that comes back when a clash or an offer is put away.
 pub var open_slot = Slot.frame
 
 // The part whose clash has the focus, and which gets the focus back when that closes.
 pub var focused_part: Part? = none
-
-// A part that was chosen but can't go on yet.
-pub var wanted: Part? = none
-
-// Whether Meet my needs was pressed, and its answer hasn't been put away.
-var has_asked = false
 
 // Whether a control has changed what's in the shelf's place, and that has yet to be scrolled to.
 pub var has_new_answer = false
@@ -29,52 +34,57 @@ pub live bench = work.session.bench
 pub live bike = @bench.bike
 
 pub live misses_a_need = not customer.needs.are_met_by(@bike)
-pub live is_meeting_needs = @has_asked and @misses_a_need
 
 // These follow the bench and the needs, so an offer can't outlive a change to either.
-pub live offered: List<Offer> = if @wanted is some(part) {
-  @bench.offers_with_needs(part, customer.needs)
-} else if @is_meeting_needs and @bench.offer_to_meet(customer.needs) is some(offer) {
-  [offer]
-} else {
-  []
+pub live offered: List<Offer> = match @shelf_place {
+  :shelf => []
+  :clash(part) => @bench.offers_with_needs(part, customer.needs)
+  :needs_offer => if @bench.offer_to_meet(customer.needs) is some(offer) { [offer] } else { [] }
 }
 
 pub live previewed: Offer? = if @preview_index is some(index) { @offered.get(index) } else { none }
 
-// The bike with the wanted part forced onto it.
-pub live forced: Build = if @wanted is some(part) { @bike.with_part(part) } else { @bike }
+// The bike, with any part that clashes forced onto it.
+pub live forced: Build = if @shelf_place is :clash(part) { @bike.with_part(part) } else { @bike }
 
 // What the side view shows.
 pub live shown: Build = @previewed?.chain.outcome else @forced
 
 // Once the needs are met, the next one to be missed shouldn't take the shelf away unasked.
-task forget_asking {
-  run while @has_asked and not @misses_a_need
+task forget_request {
+  run while @is_request_stale
 
-  close_offers()
+  show_shelf()
 }
 
-pub fn meet_needs() {
-  close_clash()
-  @has_asked = true
-  @focused_part = none
+fn show(place: ShelfPlace) {
+  @requested = place
+  @preview_index = none
+}
+
+fn show_and_scroll(place: ShelfPlace) {
+  show(place)
   @has_new_answer = true
+}
+
+pub fn show_shelf() { show(:shelf) }
+
+pub fn show_shelf_and_scroll() { show_and_scroll(:shelf) }
+
+pub fn meet_needs() {
+  show_and_scroll(:needs_offer)
+  @focused_part = none
 }
 
 pub fn open_shelf(slot: Slot) {
-  close_offers()
+  show_and_scroll(:shelf)
   @open_slot = slot
   @focused_part = none
-  @has_new_answer = true
 }
 
 pub fn choose(part: Part) {
-  close_offers()
-  if work.change_to(@bike.with_part(part)) { return }
-
-  @wanted = part
-  @has_new_answer = true
+  show(:shelf)
+  if not work.change_to(@bike.with_part(part)) { show_and_scroll(:clash(part)) }
 }
 
 pub fn note_answer_shown() { @has_new_answer = false }
@@ -84,39 +94,23 @@ pub fn note_focus(part: Part?) { @focused_part = part }
 pub fn preview(index: Int?) { @preview_index = index }
 
 pub fn accept(offer: Offer) {
-  if work.change_to(offer.chain.outcome) { return_to_shelf() }
-}
-
-pub fn return_to_shelf() {
-  close_offers()
-  @has_new_answer = true
-}
-
-pub fn close_offers() {
-  close_clash()
-  @has_asked = false
-}
-
-// A clash doesn't outlast the bicycle that it was with, but the offer for the needs follows it.
-fn close_clash() {
-  @wanted = none
-  @preview_index = none
+  if work.change_to(offer.chain.outcome) { show_and_scroll(:shelf) }
 }
 
 pub fn lock(slot: Slot) {
-  rethink_offers()
+  before_changing_locks()
   work.lock(slot)
 }
 
 pub fn unlock(slots: [Slot]) {
-  rethink_offers()
+  before_changing_locks()
   work.unlock(slots)
 }
 
 // Any offers that are showing follow the locks.
-fn rethink_offers() {
+fn before_changing_locks() {
   @preview_index = none
-  if @wanted is not none or @is_meeting_needs { @has_new_answer = true }
+  if @shelf_place != :shelf { @has_new_answer = true }
 }
 
 pub fn set_paint(paint: Paint) { _ = work.change_to(Build { ..@bike, paint }) }
@@ -127,21 +121,27 @@ pub fn set_size(size: FrameSize) {
 }
 
 pub fn start_from(other: Bike, locked: [Slot]) {
-  close_clash()
+  before_replacing_bike()
   work.start_from(other, locked)
 }
 
 pub fn open_code(other: Bike) {
-  close_clash()
+  before_replacing_bike()
   work.open_code(other)
 }
 
 pub fn step_back() {
-  close_clash()
+  before_replacing_bike()
   work.step_back()
 }
 
 pub fn step_forward() {
-  close_clash()
+  before_replacing_bike()
   work.step_forward()
+}
+
+// A clash doesn't outlast the bicycle that it was with, but the offer for the needs follows it.
+fn before_replacing_bike() {
+  @preview_index = none
+  if @requested is :clash(_) { @requested = :shelf }
 }

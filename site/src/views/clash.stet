@@ -28,7 +28,7 @@ pub view Clash(part: Part) {
   >
     <header>
       <h2 id="wanted"><small class="muted">"What it takes to fit "</small>{part.title()}</h2>
-      <button class="small" on.click={workshop.return_to_shelf()}>"Never mind"</button>
+      <button class="small" on.click={workshop.show_shelf_and_scroll()}>"Never mind"</button>
     </header>
     <Problems/>
     if workshop.offered.is_empty() {
@@ -96,7 +96,7 @@ pub view NeedsOffer() {
 }
 
 fn leave_needs_offer() {
-  workshop.return_to_shelf()
+  workshop.show_shelf_and_scroll()
   Window.focus("needs")
 }
 
@@ -131,7 +131,7 @@ fn and_locks() -> Str {
 }
 
 fn accept(offer: Offer) {
-  if workshop.is_meeting_needs { Window.focus("needs") }
+  if workshop.shelf_place == :needs_offer { Window.focus("needs") }
   workshop.accept(offer)
 }
 

@@ -18,16 +18,14 @@ pub view Catalog() {
     await press.wait_out()
     await next_draw()
 
-    (heading, answer) = if workshop.wanted is not none {
-      ("wanted", "answer")
-    } else if workshop.is_meeting_needs {
-      ("needs-offer-title", "answer")
-    } else {
-      ("shelf-title", "fitted")
+    (heading, answer) = match workshop.shelf_place {
+      :shelf => ("shelf-title", "fitted")
+      :clash(_) => ("wanted", "answer")
+      :needs_offer => ("needs-offer-title", "answer")
     }
 
     // A shelf that comes back after a clash stays at the part that was chosen.
-    is_back_at_part = workshop.wanted is none and workshop.focused_part is not none
+    is_back_at_part = workshop.shelf_place == :shelf and workshop.focused_part is not none
     if not is_back_at_part { Window.scroll_into_view(heading) }
 
     // This is last, since there may not be room for both.
@@ -41,7 +39,7 @@ pub view Catalog() {
       class="slots"
       aria-label="Kinds of part"
       items={Slot.all.map(slot => some(slot))}
-      selected={if workshop.is_meeting_needs { none } else { some(workshop.open_slot) }}
+      selected={if workshop.shelf_place == :needs_offer { none } else { some(workshop.open_slot) }}
       on.select={if value is some(slot) { workshop.open_shelf(slot) }}
     >
       view label(item) {
@@ -53,12 +51,10 @@ pub view Catalog() {
       }
     </tabs.Tabs>
     <tabs.Panel id="slots" class="drawer">
-      if workshop.wanted is some(part) {
-        <Clash part={part}/>
-      } else if workshop.is_meeting_needs {
-        <NeedsOffer/>
-      } else {
-        <Shelf key={workshop.open_slot} slot={workshop.open_slot}/>
+      match workshop.shelf_place {
+        :shelf => <Shelf key={workshop.open_slot} slot={workshop.open_slot}/>
+        :clash(part) => <Clash part={part}/>
+        :needs_offer => <NeedsOffer/>
       }
     </tabs.Panel>
   </aside>

@@ -43,11 +43,7 @@ pub view Stage() {
           build={@build}
           layout={@layout}
           moved={ride.moved}
-          on.pick={
-            if workshop.wanted is none and not workshop.is_meeting_needs {
-              workshop.open_shelf(value)
-            }
-          }
+          on.pick={if workshop.shelf_place == :shelf { workshop.open_shelf(value) }}
         />
         <ClashPins build={@build} layout={@layout}/>
         if workshop.previewed is some(offer) {
@@ -72,7 +68,7 @@ view Caption() {
     </p>
     if clashes > 0 {
       <span class="badge danger">{clashes.with_noun("clash", "clashes")}</span>
-    } else if workshop.wanted is not none or workshop.previewed is not none {
+    } else if workshop.shelf_place is :clash(_) or workshop.previewed is not none {
       <span class="badge primary">"Not fitted yet"</span>
     }
   </div>
