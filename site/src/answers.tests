@@ -57,7 +57,7 @@ const controls: List<Text> = [
   ".shelf li:nth-last-child(3) .part",
   ".shelf li:last-child .part",
   ".meet",
-  ".clash > header button",
+  ".offer-panel > header button",
   ".offer:first-of-type .swap:first-child button",
   ".offer:last-child .swap:last-child button",
   ".offer:last-child footer button",

@@ -14,6 +14,7 @@ import ./views/build_sheet { BuildSheet }
 import ./views/checks { Checks }
 import ./views/clash
 import ./views/gear_chart { GearChart }
+import ./views/needs_offer
 import ./views/notices { Notices }
 import ./views/sharing
 import ./views/shelf { Catalog }
@@ -27,7 +28,12 @@ import ./workshop
 // Every other step of a Session is proved to keep each lock and its part. So these are all the ways
 // in which the page can lift a lock, and a handler that's added later gets none of them.
 claim never uses Session.new except [work.resume]
-claim never uses Session.unlock except [shelf.LockButton, clash.LocksInTheWay, clash.NoBicycle]
+
+claim never uses Session.unlock except [
+  shelf.LockButton,
+  clash.LocksInTheWay,
+  needs_offer.NoBicycle,
+]
 
 claim never uses Session.start_from except [showroom.Showroom, sharing.OpenDialog, work.open_link]
 

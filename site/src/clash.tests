@@ -87,7 +87,7 @@ test "a clash can be left by its button, by Escape or by another tab" {
     else => tab.click(role(:tab, "Saddle"))
   }
 
-  expect tab.count(css(".clash")) == 0
+  expect tab.count(css(".offer-panel")) == 0
   expect total(tab) == "$2,911.10"
 }
 
@@ -128,7 +128,7 @@ test "a lock from an offer ends its preview, and one Undo lifts it and closes th
   expect tab.texts(css(".swap strong")) == ["Meridian Solo 52", "Meridian Solo 40"]
 
   tab.click("Undo")
-  expect locked(tab) == [] and tab.count(css(".clash")) == 0
+  expect locked(tab) == [] and tab.count(css(".offer-panel")) == 0
   expect tab.texts(css(".shelf h2")) == ["Derailleur"]
 }
 

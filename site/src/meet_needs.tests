@@ -104,18 +104,18 @@ test "the offer follows the Showroom, Undo and another tab, and goes once nothin
 
   tab.click("Preview")
   set_budget(tab, "3000")
-  expect tab.count(css(".clash")) == 0 and not tab.is_visible("Not fitted yet")
+  expect tab.count(css(".offer-panel")) == 0 and not tab.is_visible("Not fitted yet")
   set_budget(tab, "2900")
-  expect tab.count(css(".clash")) == 0
+  expect tab.count(css(".offer-panel")) == 0
 }
 
 test "the offer can be left by its button, by Escape or by any shelf's tab" {
   set_time_limit(120s)
   tab = ask("Gravel explorer", "2600")
-  expect tab.is_focused(css(".clash"))
+  expect tab.is_focused(css(".needs-offer"))
   way = each("Never mind", "escape", "Frame", "Saddle")
   if way == "escape" { tab.press(way) } else { tab.click(way) }
-  expect tab.count(css(".clash")) == 0 and total(tab) == "$2,911.10"
+  expect tab.count(css(".offer-panel")) == 0 and total(tab) == "$2,911.10"
   expect tab.is_focused(if way is "Frame" | "Saddle" { role(:tab, way) } else { css(".needs") })
 }
 

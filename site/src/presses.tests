@@ -52,7 +52,7 @@ test "on a phone, a tap on an offer or on Never mind isn't lost to the budget th
   choose(tab, "Frame", "Shrike Hardtail")
   tab.type("Budget", "2600")
   tab.tap(control)
-  expect shown_code(tab) == code and tab.count(css(".clash")) == 0
+  expect shown_code(tab) == code and tab.count(css(".offer-panel")) == 0
   expect standings(tab) == ["Misses your budget. It's {over} over $2,600.00."]
 }
 

@@ -12,7 +12,7 @@ test "the page fits a phone, and a clash opens in view below the drawing" {
   expect not tab.overflows_horizontally(css("html"))
   choose(tab, "Tires", "Husky 26 × 4.8")
   wait(1s)
-  (stage, heading) = (tab.bounding_box(css(".stage")), tab.bounding_box(css("#wanted")))
+  (stage, heading) = (tab.bounding_box(css(".stage")), tab.bounding_box(css(".clash h2")))
   expect 0.0 <= stage.y and stage.y + stage.height <= heading.y < 700.0
 }
 
@@ -180,7 +180,7 @@ test "on a phone held sideways, the bicycle fills its panel, and stays beside a 
 
   choose(tab, "Tires", "Husky 26 × 4.8")
   wait(1s)
-  (stuck, heading) = (tab.bounding_box(css(".stage")), tab.bounding_box(css("#wanted")))
+  (stuck, heading) = (tab.bounding_box(css(".stage")), tab.bounding_box(css(".clash h2")))
   expect 0.0 <= stuck.y and stuck.y + stuck.height <= F64(height) and not stuck.overlaps(heading)
   expect 0.0 <= heading.y and heading.y + heading.height <= F64(height)
   expect not tab.overflows_horizontally(css("html, .needs, .drawer > *, .offer"))

@@ -4,35 +4,14 @@ import widgets/tabs
 import ../catalog/parts { Part, Slot }
 import ../customer
 import ../drawing/thumbnail { Thumbnail }
-import ../press
 import ../rules/wording
 import ../workshop
-import ./clash { Clash, NeedsOffer }
+import ./answer { answer_id, heading_id }
+import ./clash { Clash }
 import ./figures { Figures }
+import ./needs_offer { NeedsOffer }
 
 pub view Catalog() {
-  task show_answer {
-    run while workshop.has_new_answer
-
-    // The press may yet set a budget, whose figures push the catalog down on a phone.
-    await press.wait_out()
-    await next_draw()
-
-    (heading, answer) = match workshop.shelf_place {
-      :shelf => ("shelf-title", "fitted")
-      :clash(_) => ("wanted", "answer")
-      :needs_offer => ("needs-offer-title", "answer")
-    }
-
-    // A shelf that comes back after a clash stays at the part that was chosen.
-    is_back_at_part = workshop.shelf_place == :shelf and workshop.focused_part is not none
-    if not is_back_at_part { Window.scroll_into_view(heading) }
-
-    // This is last, since there may not be room for both.
-    Window.scroll_into_view(answer)
-    workshop.note_answer_shown()
-  }
-
   <aside class="catalog panel" aria-label="Catalog">
     <tabs.Tabs
       id="slots"
@@ -63,10 +42,12 @@ pub view Catalog() {
 view Shelf(slot: Slot) {
   <div class="shelf">
     <header>
-      <hgroup><h2 id="shelf-title">{slot.title}</h2><p class="muted">{slot.about}</p></hgroup>
+      <hgroup><h2 id={heading_id}>{slot.title}</h2><p class="muted">{slot.about}</p></hgroup>
       <LockButton slot={slot}/>
     </header>
-    <p class="fitted" id="fitted">"Fitted: "<strong>{workshop.bike.part(slot).title()}</strong></p>
+    <p class="fitted" id={answer_id}>
+      "Fitted: "<strong>{workshop.bike.part(slot).title()}</strong>
+    </p>
     <ul>
       for row, part in slot.parts() key row { <li><PartCard part={part}/></li> }
     </ul>

@@ -7,6 +7,7 @@ import ../rules/needs { Hills, Need }
 import ../rules/wording
 import ../workshop
 import ./figures { Figures }
+import ./needs_offer
 
 pub view YourNeeds() {
   var typed = written_budget()
@@ -79,8 +80,10 @@ pub view YourNeeds() {
 
 fn meet_needs() {
   workshop.meet_needs()
-  Window.focus("needs-offer")
+  needs_offer.take_focus()
 }
+
+pub fn take_focus() { Window.focus("needs") }
 
 fn written_budget() -> Text { wording.dollars(customer.needs.budget else return "") }
 
