@@ -1,7 +1,7 @@
 // When a tap puts something else in the shelf's place, its answer is in view, clear of the drawing.
 import random
 import test_tabs { BrowserTab, css, wait }
-import ./helpers { choose, open_phone, set_needs }
+import ./helpers { choose, open_phone, set_needs, within_offer }
 
 with test_tabs
 
@@ -25,7 +25,7 @@ test "a lock that rules every offer out shows why, and the button that lifts it"
   (width, height) = each((390, 844), (844, 390))
   tab = open_phone(width: width, height: height)
   choose(tab, "Frame", "Shrike Hardtail")
-  keep = ".offer[aria-label='Closest match'] [aria-label='Keep my crankset']"
+  keep = within_offer("Closest match", "[aria-label='Keep my crankset']")
   scroll_to(tab, keep, height)
   tab.tap(css(keep))
   expect tab.texts(css(".blocked p, .blocked button"))

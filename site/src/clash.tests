@@ -1,12 +1,8 @@
 import test_tabs { BrowserTab, css, open_tab, role }
-import ./helpers { choose, fitted, in_offer, open_at_size, open_code, sheet_titles, shown_code }
-import ./helpers { locked, start_from, total }
+import ./helpers { choose, fitted, in_offer, locked, open_at_size, open_code, preview_offer }
+import ./helpers { sheet_titles, shown_code, start_from, take_offer, total, within_offer }
 
 with test_tabs
-
-fn swaps_in(tab: BrowserTab, offer: Str) -> List<Text> {
-  tab.texts(css(".offer[aria-label='{offer}'] .parts"))
-}
 
 test "a clash is explained, and nothing changes until an offer is taken" {
   tab = open_tab("/")
@@ -14,7 +10,7 @@ test "a clash is explained, and nothing changes until an offer is taken" {
   rear = "The rear wheel has a 12×142 thru-axle, and the frame takes a 10×135 quick-release."
   front = "The front wheel has a 9×100 quick-release, and the fork takes a 12×100 thru-axle."
   expect tab.texts(css(".problems p")) == [rear]
-  expect swaps_in(tab, "Closest match") == [
+  expect in_offer(tab, "Closest match", ".parts") == [
     "Wheels: Orbit All-Road → Halo Expedition 36",
     "Fork: Quill Gravel Carbon → Anvil Touring Disc",
   ]
@@ -42,17 +38,18 @@ test "small tires call for a new frame because of the cranks, and not the fender
   expect in_offer(tab, heading, ".swap small")[row]
     == "These tires hold the cranks 177 mm up, and the pedals need 260 mm to clear the road."
 
-  tab.click(css(".offer[aria-label='{heading}'] footer button"))
+  take_offer(tab, heading)
   expect shown_code(tab) == code and total(tab) == sum
 }
 
 test "the offer that's pressed is the one that's made, whichever is previewed" {
   tab = open_tab("/")
   choose(tab, "Derailleur", "Meridian 11 Short")
-  expect swaps_in(tab, "Closest match") == ["Cassette: Meridian 11–34 → Meridian 11–28"]
-  expect swaps_in(tab, "Costs less") == ["Crankset: Meridian Adventure 46/30 → Meridian Solo 40"]
-  tab.click(css(".offer[aria-label='Closest match'] header button"))
-  tab.click(css(".offer[aria-label='Costs less'] footer button"))
+  expect in_offer(tab, "Closest match", ".parts") == ["Cassette: Meridian 11–34 → Meridian 11–28"]
+  expect in_offer(tab, "Costs less", ".parts")
+    == ["Crankset: Meridian Adventure 46/30 → Meridian Solo 40"]
+  preview_offer(tab, "Closest match")
+  take_offer(tab, "Costs less")
   expect total(tab) == "$2,829.65"
 }
 
@@ -68,11 +65,10 @@ test "taking an offer changes just the parts that it lists, to the total that it
   start_from(tab, "Sunday classic")
   before = sheet_titles(tab)
   choose(tab, shelf, title)
-  offer = ".offer[aria-label='{heading}']"
-  listed = tab.texts(css("{offer} .swap strong")) + [Text(title)]
-  quoted = tab.texts(css("{offer} .sum small"))
+  listed = in_offer(tab, heading, ".swap strong") + [Text(title)]
+  quoted = in_offer(tab, heading, ".sum small")
 
-  tab.click(css("{offer} footer button"))
+  take_offer(tab, heading)
   expect sheet_titles(tab).filter(it => not before.has(it)).sorted() == listed.sorted()
   expect quoted == ["{total(tab)} in all"]
 }
@@ -97,7 +93,7 @@ test "locking a part takes it out of the offers that are showing" {
   tab.click("Keep my cassette")
   expect tab.texts(css(".swap strong")) == ["Meridian Solo 52", "Meridian Solo 40"]
 
-  tab.click(css(".offer[aria-label='Costs less'] .swap button"))
+  tab.click(css(within_offer("Costs less", ".swap button")))
   expect tab.count(css(".offer")) == 0
   tab.click("Unlock the cassette")
   expect tab.texts(css(".swap strong")) == ["Meridian 11–28"]
@@ -106,7 +102,7 @@ test "locking a part takes it out of the offers that are showing" {
 test "a preview outlasts a change of paint and size, which its offer then keeps" {
   tab = open_at_size(1280, 800)
   choose(tab, "Frame", "Albatross Tourer")
-  tab.click(css(".offer[aria-label='Closest match'] header button"))
+  preview_offer(tab, "Closest match")
   tab.click("Plum")
   tab.click("Large")
   expect tab.texts(css(".caption .badge")) == ["Not fitted yet"]
@@ -121,7 +117,7 @@ test "a preview outlasts a change of paint and size, which its offer then keeps"
 test "a lock from an offer ends its preview, and one Undo lifts it and closes the clash" {
   tab = open_at_size(1280, 800)
   choose(tab, "Derailleur", "Meridian 11 Short")
-  tab.click(css(".offer[aria-label='Closest match'] header button"))
+  preview_offer(tab, "Closest match")
   expect tab.texts(css(".caption .badge")) == ["Not fitted yet"]
   tab.click("Keep my cassette")
   expect tab.texts(css(".caption .badge")) == ["1 clash"] and locked(tab) == ["Cassette"]

@@ -70,9 +70,22 @@ pub fn pick_earlier(tab: BrowserTab, row: Int) {
   tab.click(css(".earlier li:nth-child({row + 1}) strong"))
 }
 
-// The texts of whatever matches `selector`, in the offer that has this heading.
+// A selector for whatever matches `selector`, in the offer that has this heading.
+pub fn within_offer(heading: Str, selector: Str) -> Text {
+  ".offer[aria-label='{heading}'] {selector}"
+}
+
 pub fn in_offer(tab: BrowserTab, heading: Str, selector: Str) -> List<Text> {
-  tab.texts(css(".offer[aria-label='{heading}'] {selector}"))
+  tab.texts(css(within_offer(heading, selector)))
+}
+
+// The button that makes an offer's swaps.
+pub fn button_of(heading: Str) -> Text { css(within_offer(heading, "footer button")) }
+
+pub fn take_offer(tab: BrowserTab, heading: Str) { tab.click(button_of(heading)) }
+
+pub fn preview_offer(tab: BrowserTab, heading: Str) {
+  tab.click(css(within_offer(heading, "header button")))
 }
 
 pub fn set_budget(tab: BrowserTab, typed: Str) {
@@ -83,6 +96,21 @@ pub fn set_budget(tab: BrowserTab, typed: Str) {
 pub fn set_needs(tab: BrowserTab, budget: Str, hills: Str) {
   set_budget(tab, budget)
   tab.type("Hills", hills)
+}
+
+// Brings up the offer for these needs, from one of the Showroom's bicycles.
+pub fn ask(tab: BrowserTab, starter: Str, budget: Str, hills: Str = "Any") {
+  start_from(tab, starter)
+  set_needs(tab, budget, hills)
+  tab.click("Meet my needs")
+}
+
+// Brings up a clash whose closest match misses Steep. Both its usual offers cost over $3,500.
+pub fn try_plover_on_trail_bike(tab: BrowserTab, budget: Str, locks: [Text] = []) {
+  start_from(tab, "Trail bike")
+  lock(tab, locks)
+  set_needs(tab, budget, "Steep")
+  choose(tab, "Frame", "Plover Gravel")
 }
 
 // How the page says that the bicycle stands against each need that's set.

@@ -1,6 +1,6 @@
 // Whatever a customer does short of changing a bicycle, none of their work is lost.
 import test_tabs { BrowserTab, css, open_tab }
-import ./helpers { choose, lock, locked }
+import ./helpers { choose, lock, locked, preview_offer }
 
 with test_tabs
 
@@ -32,7 +32,7 @@ fn take_look(look: Look, tab: BrowserTab, own: Work, others: Work) {
     :preview => {
       tab.press("escape")
       choose(tab, "Frame", "Wren Mini Velo")
-      tab.click(css(".offer[aria-label='Closest match'] header button"))
+      preview_offer(tab, "Closest match")
     }
   }
 }

@@ -1,24 +1,14 @@
 // Meet my needs, and the offer that it makes.
 import test_tabs { BrowserTab, css, open_tab, role }
-import ./helpers { choose, lock, locked, set_budget, set_needs, shown_code, standings }
-import ./helpers { open_at_size, start_from, total }
+import ./helpers { ask, choose, lock, locked, open_at_size, set_budget, set_needs, shown_code }
+import ./helpers { standings, start_from, take_offer, total }
 
 with test_tabs
-
-fn ask(starter: Str, budget: Str, hills: Str = "Any") -> BrowserTab {
-  tab = open_tab("/")
-  start_from(tab, starter)
-  set_needs(tab, budget, hills)
-  tab.click("Meet my needs")
-  tab
-}
 
 // The parts that the offer would fit, in alphabetical order, and its total.
 fn offer_in(tab: BrowserTab) -> (List<Text>, Text) {
   (tab.texts(css(".swap strong")).sorted(), tab.texts(css(".offer .sum small")).join(""))
 }
-
-fn take_offer(tab: BrowserTab) { tab.click(css(".offer footer button")) }
 
 test "a cent over the budget takes one swap, and with hills it takes another" {
   tab = open_tab("/")
@@ -37,7 +27,8 @@ test "a cent over the budget takes one swap, and with hills it takes another" {
 }
 
 test "a part can be locked from the offer, which is then taken as one step" {
-  tab = ask("Gravel explorer", "2,600", hills: "Steep")
+  tab = open_tab("/")
+  ask(tab, "Gravel explorer", "2,600", hills: "Steep")
   five: List<Text> = [
     "Anchor Cable Disc",
     "Packhorse 11–34",
@@ -54,7 +45,7 @@ test "a part can be locked from the offer, which is then taken as one step" {
   tab.click("Keep my brakes")
   expect tab.texts(css(".new-frame")) == ["Replaces your frame with the Albatross Tourer."]
   expect offer_in(tab).1 == "$2,530.15 in all"
-  take_offer(tab)
+  take_offer(tab, "Meets your needs")
   expect shown_code(tab) == "5646-5466-4332-366M"
   expect not tab.is_visible("Meet my needs") and tab.is_focused(css(".needs"))
 
@@ -72,14 +63,16 @@ test "the frame is kept down to the last cent, and the drop bar is kept before s
     ("Road racer", "$4,800", 4, "$4,423.33", "2253-5288-6222-32T9"),
   )
 
-  tab = ask(starter, budget)
+  tab = open_tab("/")
+  ask(tab, starter, budget)
   expect offer_in(tab).1 == "{sum} in all"
   tab.click("Make {swaps} swaps")
   expect total(tab) == sum and shown_code(tab) == code
 }
 
 test "the offer can be previewed, and keeps a size and a paint that are chosen meanwhile" {
-  tab = ask("Gravel explorer", "2272.37")
+  tab = open_tab("/")
+  ask(tab, "Gravel explorer", "2272.37")
   tab.click("Preview")
   tab.click("Plum")
   tab.click("Large")
@@ -88,12 +81,13 @@ test "the offer can be previewed, and keeps a size and a paint that are chosen m
   expect tab.is_visible("Not fitted yet") and tab.count(css(".stage .pin")) == 5
   expect total(tab) == "$2,911.10" and standings(tab)[0].starts_with("Misses")
 
-  take_offer(tab)
+  take_offer(tab, "Meets your needs")
   expect tab.is_visible("Dove Step-Through in Plum, size Large")
 }
 
 test "the offer follows the Showroom, Undo and another tab, and goes once nothing is missed" {
-  tab = ask("Gravel explorer", "2911.09")
+  tab = open_tab("/")
+  ask(tab, "Gravel explorer", "2911.09")
   start_from(tab, "Road racer")
   set_budget(open_tab("/"), "4800")
   expect offer_in(tab).1 == "$4,423.33 in all"
@@ -111,7 +105,8 @@ test "the offer follows the Showroom, Undo and another tab, and goes once nothin
 
 test "the offer can be left by its button, by Escape or by any shelf's tab" {
   set_time_limit(120s)
-  tab = ask("Gravel explorer", "2600")
+  tab = open_tab("/")
+  ask(tab, "Gravel explorer", "2600")
   expect tab.is_focused(css(".needs-offer"))
   way = each("Never mind", "escape", "Frame", "Saddle")
   if way == "escape" { tab.press(way) } else { tab.click(way) }
@@ -152,7 +147,8 @@ fn advice_in(tab: BrowserTab) -> List<Text> { tab.texts(css(".blocked > *")) }
 const nothing_with_locks = "No bicycle meets your needs and keeps everything you've locked."
 
 test "with no offer, the page gives the least budget and the lock to lift" {
-  tab = ask("Road racer", "$4,800")
+  tab = open_tab("/")
+  ask(tab, "Road racer", "$4,800")
   lock(tab, ["Frame", "Wheels"])
   set_budget(tab, "$4,000")
   tab.click("Meet my needs")
@@ -165,7 +161,7 @@ test "with no offer, the page gives the least budget and the lock to lift" {
 
   tab.click("Unlock the wheels")
   expect locked(tab) == ["Frame"] and offer_in(tab).1 == "$3,986.88 in all"
-  take_offer(tab)
+  take_offer(tab, "Meets your needs")
   expect shown_code(tab) == "2254-5256-4222-32MZ" and locked(tab) == ["Frame"]
 }
 
@@ -183,6 +179,8 @@ test "if no budget would do there's a lock to lift, and failing that a budget wi
 }
 
 test "with no locks, the page doesn't speak of any" {
-  expect advice_in(ask("Road racer", "1327.87", hills: "Steep"))
+  tab = open_tab("/")
+  ask(tab, "Road racer", "1327.87", hills: "Steep")
+  expect advice_in(tab)
     == ["No bicycle meets your needs.", "The least budget that would do is $1,327.88."]
 }

@@ -1,6 +1,7 @@
 // What every offer says, with needs or without.
 import test_tabs { BrowserTab, css, open_tab }
-import ./helpers { choose, in_offer, lock, set_budget, set_needs, shown_code, start_from, total }
+import ./helpers { choose, in_offer, set_budget, shown_code, start_from, take_offer, total }
+import ./helpers { try_plover_on_trail_bike }
 
 with test_tabs
 
@@ -77,17 +78,9 @@ test "each of a clash's offers says which needs it misses, and is otherwise as i
   expect misses(tab, "Costs less") == ["Misses your budget. It's $397.40 over $3,200.00."]
 }
 
-fn plover_for_trail_bike(budget: Str, locks: [Text] = []) -> BrowserTab {
-  tab = open_tab("/")
-  start_from(tab, "Trail bike")
-  lock(tab, locks)
-  set_needs(tab, budget, "Steep")
-  choose(tab, "Frame", "Plover Gravel")
-  tab
-}
-
 test "if no offer meets every need, a last one does" {
-  tab = plover_for_trail_bike("")
+  tab = open_tab("/")
+  try_plover_on_trail_bike(tab, "")
   expect tab.texts(css(".offer h3")) == ["Closest match", "Costs less"]
 
   set_budget(tab, "$3,200")
@@ -100,16 +93,18 @@ test "if no offer meets every need, a last one does" {
 }
 
 test "if no way of fitting a part meets the needs, the page says so, and still offers the others" {
-  tab = plover_for_trail_bike("$2,000")
+  tab = open_tab("/")
+  try_plover_on_trail_bike(tab, "$2,000")
   expect tab.texts(css(".no-way")) == ["No way of fitting it meets your needs."]
   expect tab.texts(css(".offer h3")) == ["Closest match", "Costs less"]
   (heading, sum) = each(("Closest match", "$3,996.85"), ("Costs less", "$3,597.40"))
-  tab.click(css(".offer[aria-label='{heading}'] footer button"))
+  take_offer(tab, heading)
   expect total(tab) == sum
 }
 
 test "it isn't said of every way if it may only be true of those that keep the locks" {
-  tab = plover_for_trail_bike("$2,500", locks: ["Brakes", "Cassette"])
+  tab = open_tab("/")
+  try_plover_on_trail_bike(tab, "$2,500", locks: ["Brakes", "Cassette"])
   expect tab.texts(css(".no-way"))
     == ["No way of fitting it meets your needs and keeps everything you've locked."]
 }

@@ -1,10 +1,9 @@
 // A fork that's too short for its frame lowers the cranks, and the page has to say so.
 import test_tabs { BrowserTab, css, open_tab }
-import ./helpers { choose, fitted, lock, locked, open_code, shown_code, start_from, total }
+import ./helpers { choose, fitted, in_offer, lock, locked, open_code, shown_code, start_from }
+import ./helpers { take_offer, total }
 
 with test_tabs
-
-const first_offer = ".offer[aria-label='Closest match']"
 
 fn too_low(height: Int) -> Text {
   "With a fork that's 25 mm shorter than the frame is built for, these tires hold the cranks {height} mm up, and the pedals need 260 mm to clear the road."
@@ -28,14 +27,15 @@ test "the Plover clashes with the Road racer's short fork and low tires" {
 
 test "with the fork locked, taller tires lift the cranks" {
   tab = try_plover_on_racer(["Fork"])
-  expect tab.texts(css("{first_offer} .parts")) == ["Tires: Whippet 25 → Lurcher 32"]
-  tab.click(css("{first_offer} footer button"))
+  expect in_offer(tab, "Closest match", ".parts") == ["Tires: Whippet 25 → Lurcher 32"]
+  take_offer(tab, "Closest match")
   expect (total(tab), shown_code(tab)) == ("$4,592.42", "4274-5277-6222-32WT")
 }
 
 test "with the tires locked, a longer fork lifts the cranks" {
   tab = try_plover_on_racer(["Tires"])
-  expect tab.texts(css("{first_offer} .parts")) == ["Fork: Quill Aero Carbon → Quill Gravel Carbon"]
+  expect in_offer(tab, "Closest match", ".parts")
+    == ["Fork: Quill Aero Carbon → Quill Gravel Carbon"]
 }
 
 test "with the fork and the tires locked, the page says which lock to lift" {

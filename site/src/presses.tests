@@ -1,30 +1,16 @@
 // A press that leaves Budget sets the budget, and also does what its control showed.
 import test_tabs { BrowserTab, css, open_tab, wait }
-import ./helpers { choose, open_at_size, open_phone, set_budget, set_needs, shown_code, standings }
-import ./helpers { in_offer, lock, start_from, total }
+import ./helpers { ask, button_of, choose, in_offer, lock, open_at_size, open_phone, set_budget }
+import ./helpers { shown_code, standings, start_from, take_offer, total, try_plover_on_trail_bike }
 
 with test_tabs
-
-fn button_of(heading: Str) -> Text { css(".offer[aria-label='{heading}'] footer button") }
-
-fn show_clash_with_needs(tab: BrowserTab) {
-  start_from(tab, "Trail bike")
-  set_needs(tab, "3200", "Steep")
-  choose(tab, "Frame", "Plover Gravel")
-}
-
-fn show_needs_offer(tab: BrowserTab) {
-  start_from(tab, "Road racer")
-  set_budget(tab, "3200")
-  tab.click("Meet my needs")
-}
 
 test "Meets your needs fits the bicycle on its card, though the press sets another budget" {
   set_time_limit(120s)
   tab = open_at_size(1280, 800)
-  show_clash_with_needs(tab)
+  try_plover_on_trail_bike(tab, "3200")
   tab.type("Budget", "3400")
-  tab.click(button_of("Meets your needs"))
+  take_offer(tab, "Meets your needs")
   expect shown_code(tab) == "4556-66A9-A532-33M5" and total(tab) == "$3,187.84"
   expect tab.value("Budget") == "$3,400.00"
 }
@@ -32,7 +18,7 @@ test "Meets your needs fits the bicycle on its card, though the press sets anoth
 test "the offer from Meet my needs is fitted even if it misses the budget that the press sets" {
   set_time_limit(120s)
   tab = open_at_size(1280, 800)
-  show_needs_offer(tab)
+  ask(tab, "Road racer", "3200")
   tab.type("Budget", "2800")
   tab.click("Make 9 swaps")
   expect shown_code(tab) == "2254-4632-7532-32RM" and total(tab) == "$3,199.87"
@@ -84,8 +70,8 @@ fn open_scene(scene: Scene, is_phone: Bool, browser: Str) -> BrowserTab {
   tab = if is_phone { open_phone(browser: browser) } else { open_tab("/", browser: browser) }
   match scene {
     :shelf => tab.click("Plum")
-    :clash => show_clash_with_needs(tab)
-    :needs_offer => show_needs_offer(tab)
+    :clash => try_plover_on_trail_bike(tab, "3200")
+    :needs_offer => ask(tab, "Road racer", "3200")
     :no_bicycle => {
       start_from(tab, "Road racer")
       lock(tab, ["Frame", "Wheels"])
@@ -140,7 +126,7 @@ test "any press that leaves Budget ends as if the press came first, and then the
 test "if another tab changes an offer while it's pressed, the new one isn't fitted unseen" {
   set_time_limit(120s)
   tab = open_at_size(1280, 1400)
-  show_clash_with_needs(tab)
+  try_plover_on_trail_bike(tab, "3200")
   (before, quoted) = (total(tab), in_offer(tab, "Meets your needs", ".sum small"))
   tab.hover(button_of("Meets your needs"))
   tab.pointer_down()

@@ -1,8 +1,8 @@
 import test_tabs { BrowserTab, css, open_tab, role, wait }
 import ./catalog/finishing { Paint }
 import ./catalog/parts { Slot }
-import ./helpers { choose, fitted, locked, open_at_size, set_budget, set_needs, sheet_titles }
-import ./helpers { in_offer, open_phone, standings, start_from }
+import ./helpers { choose, fitted, in_offer, locked, open_at_size, open_phone, set_budget }
+import ./helpers { set_needs, sheet_titles, standings, start_from, take_offer }
 
 with test_tabs
 
@@ -242,7 +242,7 @@ test "a chart of one ring that lies across has no gears that touch" {
   tab = open_at_size(945, 760)
   start_from(tab, "Trail bike")
   choose(tab, "Cassette", "Zenith 11–36")
-  tab.click(css(".offer[aria-label='Closest match'] footer button"))
+  take_offer(tab, "Closest match")
   tab.reload()
   boxes = tab.bounding_boxes(css(".gear"))
   expect boxes.size == 12 and rows_of_gears(tab) == 1
