@@ -1,6 +1,7 @@
 import test_tabs { BrowserTab, css, open_tab, role }
 import ./helpers { choose, fitted, in_offer, locked, open_at_size, open_code, preview_offer }
-import ./helpers { sheet_titles, shown_code, start_from, take_offer, total, within_offer }
+import ./helpers { sheet_titles, shown_code, start_from, take_offer, total, tourer_code }
+import ./helpers { within_offer }
 
 with test_tabs
 
@@ -174,7 +175,7 @@ test "a dialog that closes a clash gives the focus back to the button that opene
   if opener == "Showroom" {
     start_from(tab, "Town bike")
   } else {
-    open_code(tab, "5646-4533-2345-34Y4")
+    open_code(tab, tourer_code)
   }
 
   expect tab.is_focused(opener)

@@ -1,9 +1,9 @@
 import test_tabs { BrowserTab, css, open_tab }
-import ./helpers { choose, earlier, lock, locked, open_code, pick_earlier, shown_code, start_from }
+import ./helpers { choose, earlier, explorer_cards, lock, locked, open_code, paint_explorers }
+import ./helpers { pick_earlier, shown_code, start_from, tourer_code }
 
 with test_tabs
 
-const tourer_code = "5646-4533-2345-34Y4"
 const own_card = "Plover Gravel | Lagoon, size M, 1 lock | $2,985.65"
 
 fn open_with_own_bike() -> BrowserTab {
@@ -11,10 +11,6 @@ fn open_with_own_bike() -> BrowserTab {
   choose(tab, "Saddle", "Perch Leather")
   lock(tab, ["Saddle"])
   tab
-}
-
-fn explorers(paints: [Text]) -> List<Text> {
-  paints.map(paint => "Plover Gravel | {paint}, size M | $2,911.10")
 }
 
 test "a bicycle that the Showroom replaced comes back after a reload, with its lock" {
@@ -49,20 +45,16 @@ test "a link lists one's own bicycle in every tab, but only once it's changed" {
 test "the list has the newest five, and each code once with its latest locks" {
   set_time_limit(180s)
   tab = open_tab("/")
-  for paint in ["Tomato", "Marigold", "Moss", "Seafoam", "Cobalt", "Plum"] {
-    start_from(tab, "Gravel explorer")
-    tab.click(paint)
-  }
-
+  paint_explorers(tab, ["Tomato", "Marigold", "Moss", "Seafoam", "Cobalt", "Plum"])
   start_from(tab, "Town bike")
-  expect earlier(tab) == explorers(["Plum", "Cobalt", "Seafoam", "Moss", "Marigold"])
+  expect earlier(tab) == explorer_cards(["Plum", "Cobalt", "Seafoam", "Moss", "Marigold"])
 
   pick_earlier(tab, 3)
   lock(tab, ["Frame"])
   start_from(tab, "Town bike")
   cards = earlier(tab)
   expect cards[0] == "Plover Gravel | Moss, size M, 1 lock | $2,911.10"
-  expect cards[1..] == explorers(["Plum", "Cobalt", "Seafoam", "Marigold"])
+  expect cards[1..] == explorer_cards(["Plum", "Cobalt", "Seafoam", "Marigold"])
 
   lock(tab, ["Tires"])
   pick_earlier(tab, 0)
@@ -85,14 +77,10 @@ test "Undo and Redo list a bicycle only if they save over another tab's" {
 test "picking the oldest of a full list brings it back, though the newest pushes it off" {
   set_time_limit(180s)
   tab = open_tab("/")
-  for paint in ["Tomato", "Marigold", "Moss", "Seafoam", "Cobalt", "Plum"] {
-    start_from(tab, "Gravel explorer")
-    tab.click(paint)
-  }
-
+  paint_explorers(tab, ["Tomato", "Marigold", "Moss", "Seafoam", "Cobalt", "Plum"])
   pick_earlier(tab, 4)
   expect tab.is_visible("Plover Gravel in Tomato, size Medium")
-  expect earlier(tab) == explorers(["Plum", "Cobalt", "Seafoam", "Moss", "Marigold"])
+  expect earlier(tab) == explorer_cards(["Plum", "Cobalt", "Seafoam", "Moss", "Marigold"])
 }
 
 test "what another tab saved and listed a moment ago isn't lost" {

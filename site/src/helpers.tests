@@ -1,5 +1,8 @@
 import test_tabs { BrowserTab, css, open_blank_tab, role }
 
+// The Showroom's World tourer, in size M.
+pub const tourer_code = "5646-4533-2345-34Y4"
+
 pub fn choose(tab: BrowserTab, shelf: Str, title: Str) {
   tab.click(role(:tab, shelf))
   tab.click(css(".part strong", text: title))
@@ -63,6 +66,19 @@ pub fn earlier(tab: BrowserTab) -> List<Text> {
 
   tab.click("Cancel")
   cards
+}
+
+// Picks the Gravel explorer afresh for each of these paints, so that each is a bicycle of my own.
+pub fn paint_explorers(tab: BrowserTab, paints: [Text]) {
+  for paint in paints {
+    start_from(tab, "Gravel explorer")
+    tab.click(paint)
+  }
+}
+
+// What `earlier` gives for Gravel explorers in these paints.
+pub fn explorer_cards(paints: [Text]) -> List<Text> {
+  paints.map(paint => "Plover Gravel | {paint}, size M | $2,911.10")
 }
 
 pub fn pick_earlier(tab: BrowserTab, row: Int) {

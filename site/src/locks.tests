@@ -1,6 +1,6 @@
 // The claims in app.stet say which controls may lift a lock. These check what each control does.
 import test_tabs { BrowserTab, css, open_tab, role }
-import ./helpers { choose, lock, locked, open_code, sheet_titles, total }
+import ./helpers { choose, lock, locked, open_code, sheet_titles, total, tourer_code }
 
 with test_tabs
 
@@ -93,7 +93,7 @@ test "keeping a part from an offer adds to the locks, and the sheet marks them a
 
 test "a code lifts the locks, and Undo brings them back" {
   tab = open_with_locks()
-  open_code(tab, "5646-4533-2345-34Y4")
+  open_code(tab, tourer_code)
   expect total(tab) == "$2,379.70" and locked(tab) == []
   tab.click("Undo")
   expect total(tab) == "$2,911.10" and locked(tab) == held

@@ -1,10 +1,8 @@
 // Whatever a customer does short of changing a bicycle, none of their work is lost.
 import test_tabs { BrowserTab, css, open_tab }
-import ./helpers { choose, lock, locked, preview_offer }
+import ./helpers { choose, lock, locked, preview_offer, shown_code, tourer_code }
 
 with test_tabs
-
-const friends_link = "/?bike=5646-4533-2345-34Y4"
 
 type Look =
   | undo
@@ -24,7 +22,7 @@ fn take_look(look: Look, tab: BrowserTab, own: Work, others: Work) {
     :undo => tab.press("ctrl+z")
     :redo => tab.press("ctrl+shift+z")
     :reload => tab.reload()
-    :friends_link => tab.visit(friends_link)
+    :friends_link => tab.visit("/?bike={tourer_code}")
     :other_tabs_link => tab.visit("/?bike={others.code}")
     :own_link => tab.visit("/?bike={own.code}")
     :retyped_link => tab.visit("/?bike={own.code.lower_ascii().replace("-", "")}")
@@ -40,7 +38,7 @@ fn take_look(look: Look, tab: BrowserTab, own: Work, others: Work) {
 data Work { code: Text, locked: List<Text> }
 
 fn work_in(tab: BrowserTab) -> Work {
-  Work { code: tab.texts(css(".sheet code"))[0], locked: locked(tab) }
+  Work { code: shown_code(tab), locked: locked(tab) }
 }
 
 fn do_work(tab: BrowserTab, paint: Str, shelf: Str) -> Work {
@@ -56,7 +54,7 @@ test "looking around loses neither the tab's own work nor another's" (
   set_time_limit(180s)
   first = open_tab("/")
   own = do_work(first, "Plum", "Saddle")
-  second = open_tab(friends_link)
+  second = open_tab("/?bike={tourer_code}")
   (looker, other) = if has_worked { (first, second) } else { (second, first) }
   latest = do_work(other, "Slate", "Handlebar")
 

@@ -1,10 +1,8 @@
 import test_tabs { css, open_tab, role }
 import ./catalog/parts { Slot }
-import ./helpers { choose, lock, locked, shown_code, total }
+import ./helpers { choose, lock, locked, shown_code, total, tourer_code }
 
 with test_tabs
-
-const tourer_link = "/?bike=5646-4533-2345-34Y4"
 
 test "the bicycle and its locks outlast a reload, and a later visit" {
   tab = open_tab("/")
@@ -37,12 +35,12 @@ test "a save from an earlier visit is still read" {
 }
 
 test "the address follows the bicycle, through Undo and Redo too" {
-  tab = open_tab(tourer_link)
+  tab = open_tab("/?bike={tourer_code}")
   choose(tab, "Saddle", "Perch Blade")
-  changed = "/?bike={tab.texts(css(".sheet code"))[0]}"
+  changed = "/?bike={shown_code(tab)}"
   expect tab.address() == changed
   tab.click("Undo")
-  expect tab.address() == tourer_link
+  expect tab.address() == "/?bike={tourer_code}"
   tab.click("Redo")
   expect tab.address() == changed
 }
@@ -51,7 +49,7 @@ test "looking at a friend's link doesn't lose one's own bicycle" {
   own = open_tab("/")
   choose(own, "Tires", "Terrier 50")
 
-  linked = open_tab(tourer_link)
+  linked = open_tab("/?bike={tourer_code}")
   expect total(linked) == "$2,379.70"
   expect total(open_tab("/")) == "$2,924.70"
   linked.click("Undo")
@@ -61,7 +59,7 @@ test "looking at a friend's link doesn't lose one's own bicycle" {
 test "comparing a link with one's own bicycle, by Undo and Redo, doesn't save over it" {
   own = open_tab("/")
   choose(own, "Tires", "Terrier 50")
-  linked = open_tab(tourer_link)
+  linked = open_tab("/?bike={tourer_code}")
   choose(own, "Saddle", "Perch Blade")
   own.close()
 
@@ -72,7 +70,7 @@ test "comparing a link with one's own bicycle, by Undo and Redo, doesn't save ov
 
 test "a link's bicycle is saved once it's changed, and undoing it all saves one's own again" {
   choose(open_tab("/"), "Tires", "Terrier 50")
-  linked = open_tab(tourer_link)
+  linked = open_tab("/?bike={tourer_code}")
   linked.click("Plum")
   expect total(open_tab("/")) == "$2,379.70"
   linked.click("Undo")
@@ -81,7 +79,7 @@ test "a link's bicycle is saved once it's changed, and undoing it all saves one'
 }
 
 test "two tabs that are worked on in turn each keep their own bicycle" {
-  (one, other) = (open_tab("/"), open_tab(tourer_link))
+  (one, other) = (open_tab("/"), open_tab("/?bike={tourer_code}"))
   choose(one, "Tires", "Terrier 50")
   choose(other, "Saddle", "Perch Blade")
   one.reload()
@@ -90,7 +88,7 @@ test "two tabs that are worked on in turn each keep their own bicycle" {
 }
 
 test "a tab's locks outlast a reload, whatever another tab has saved since" {
-  (one, other) = (open_tab("/"), open_tab(each("/", tourer_link)))
+  (one, other) = (open_tab("/"), open_tab(each("/", "/?bike={tourer_code}")))
   lock(one, ["Frame", "Tires"])
   lock(other, ["Saddle"])
   one.reload()
@@ -115,7 +113,7 @@ test "a bookmark of one's own bicycle has its locks, and a reload keeps them the
 test "a link to another bicycle lifts the locks, and Undo brings them back" {
   tab = open_tab("/")
   lock(tab, ["Frame", "Tires"])
-  tab.visit(tourer_link)
+  tab.visit("/?bike={tourer_code}")
   expect total(tab) == "$2,379.70" and locked(tab) == []
   tab.click("Undo")
   expect total(tab) == "$2,911.10" and locked(tab) == ["Frame", "Tires"]
@@ -137,12 +135,12 @@ test "a link that differs only in its saddle, size or paint arrives with no lock
 }
 
 test "a link doesn't cost a tab its bicycle and locks, whatever another tab has saved since" {
-  (one, other) = (open_tab("/"), open_tab(tourer_link))
+  (one, other) = (open_tab("/"), open_tab("/?bike={tourer_code}"))
   lock(one, ["Frame", "Tires"])
   lock(other, ["Saddle"])
   match each(0..3) {
     0 => {
-      one.visit(tourer_link)
+      one.visit("/?bike={tourer_code}")
       expect locked(one) == ["Saddle"]
       one.press("ctrl+z")
     }

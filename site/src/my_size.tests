@@ -2,13 +2,13 @@
 import test_tabs { BrowserTab, css, open_tab, role, wait }
 import ./catalog/finishing { FrameSize }
 import ./helpers { earlier, missed_size, open_code, pick_earlier, shown_code, start_from, total }
+import ./helpers { tourer_code }
 import ./rules/starters { Starter }
 
 with test_tabs
 
 const gravel_in_m = "4456-5455-4332-3628"
 const gravel_in_l = "4456-5455-4332-463A"
-const tourer_in_m = "5646-4533-2345-34Y4"
 const tourer_in_l = "5646-4533-2345-44Z6"
 
 fn said_in_showroom(tab: BrowserTab) -> List<Text> {
@@ -181,8 +181,8 @@ test "a code in my size opens with no word of a wrong size" {
 test "a code or a link in another size opens exactly as it was shared, and the page says so" {
   tab = open_tab("/")
   tab.click("Large")
-  if each(true, false) { open_code(tab, tourer_in_m) } else { tab.visit("/?bike={tourer_in_m}") }
-  expect shown_code(tab) == tourer_in_m and missed_size(tab) == "Large"
+  if each(true, false) { open_code(tab, tourer_code) } else { tab.visit("/?bike={tourer_code}") }
+  expect shown_code(tab) == tourer_code and missed_size(tab) == "Large"
   tab.click("Large")
   expect shown_code(tab) == tourer_in_l and missed_size(tab) == ""
 }

@@ -1,11 +1,9 @@
 // Setting the needs, and keeping them.
 import test_tabs { BrowserTab, css, open_tab, role }
 import ./helpers { choose, earlier, lock, locked, open_code, set_budget, set_needs, shown_code }
-import ./helpers { standings, start_from, total }
+import ./helpers { standings, start_from, total, tourer_code }
 
 with test_tabs
-
-const friends_code = "5646-4533-2345-34Y4"
 
 fn needs_in(tab: BrowserTab) -> (Text, Text) { (tab.value("Budget"), tab.value("Hills")) }
 
@@ -58,7 +56,7 @@ test "every tab shares the needs, and setting them doesn't save a link's bicycle
   first = open_tab("/")
   first.click("Plum")
   plum = shown_code(first)
-  second = open_tab("/?bike={friends_code}")
+  second = open_tab("/?bike={tourer_code}")
   set_needs(second, "$2,500", "Steep")
   expect standings(second) == [
     "Meets your budget. It's $120.30 under $2,500.00.",
@@ -86,7 +84,7 @@ test "a save from before there were needs opens as it did, with none and no noti
   tab = open_tab("/")
   tab.store(:local, "bench", `{"code":"5646-4533-2345-34Y4","locked":["frame"]}`)
   tab.visit("/")
-  expect shown_code(tab) == friends_code and locked(tab) == ["Frame"]
+  expect shown_code(tab) == tourer_code and locked(tab) == ["Frame"]
   expect needs_in(tab) == ("", "any") and tab.count(role(:alert)) == 0
 }
 
@@ -120,10 +118,10 @@ test "a code, a link, Undo and Redo leave the needs alone, and a need forbids no
   set_needs(tab, "2950", "Hilly")
   choose(tab, "Saddle", "Perch Leather")
   expect total(tab) == "$2,985.65"
-  open_code(tab, friends_code)
+  open_code(tab, tourer_code)
   for button in ["Undo", "Undo", "Redo"] { tab.click(button) }
   expect standings(tab)[0] == "Misses your budget. It's $35.65 over $2,950.00."
-  tab.visit("/?bike={friends_code}")
+  tab.visit("/?bike={tourer_code}")
   expect needs_in(tab) == ("$2,950.00", "hilly")
 }
 

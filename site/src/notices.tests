@@ -1,6 +1,6 @@
 // A save that can't be opened is reported, until the customer dismisses that.
 import test_tabs { BrowserTab, css, open_blank_tab, open_tab }
-import ./helpers { total }
+import ./helpers { total, tourer_code }
 
 with test_tabs
 
@@ -70,7 +70,7 @@ type Save = missing | sound | spoiled
 fn Save.text(self, spoiled_code: Str) -> Text? {
   match self {
     :missing => none
-    :sound => save_of("5646-4533-2345-34Y4")
+    :sound => save_of(tourer_code)
     :spoiled => save_of(spoiled_code)
   }
 }
@@ -99,11 +99,7 @@ test "just the saves that the page would have started from are reported, until e
 }
 
 test "a save that was never tried is reported when it's saved over, in every tab" {
-  tab = visit_with(
-    save_of(low_code),
-    in_tab: save_of("5646-4533-2345-34Y4"),
-    address: "/?bike=5646-4533-2345-34Y4",
-  )
+  tab = visit_with(save_of(low_code), in_tab: save_of(tourer_code), address: "/?bike={tourer_code}")
 
   tab.click("Plum")
   later = open_tab("/")

@@ -1,12 +1,13 @@
 // A bicycle that was only opened isn't the customer's work, so it isn't among their earlier ones.
 import random
 import test_tabs { BrowserTab, open_tab }
-import ./helpers { choose, earlier, lock, locked, open_at_size, open_code, shown_code, start_from }
+import ./helpers { choose, earlier, explorer_cards, lock, locked, open_at_size, open_code }
+import ./helpers { paint_explorers, shown_code, start_from }
 
 with test_tabs
 
 // These are the World tourer in six other paints.
-const friends_codes: List<Text> = [
+const repainted_tourers: List<Text> = [
   "5646-4533-2345-32W2",
   "5646-4533-2345-33X3",
   "5646-4533-2345-35Z5",
@@ -28,12 +29,12 @@ fn open_with_plum() -> BrowserTab {
 test "six friends' codes leave my own bicycle listed, and one joins it only once it's changed" {
   set_time_limit(120s)
   tab = open_with_plum()
-  for written in friends_codes {
+  for written in repainted_tourers {
     open_code(tab, written)
     tab.reload()
   }
 
-  expect shown_code(tab) == friends_codes[5] and earlier(tab) == [plum_card]
+  expect shown_code(tab) == repainted_tourers[5] and earlier(tab) == [plum_card]
   tab.click("Slate")
   expect shown_code(tab) == "5646-4533-2345-3A6A"
   start_from(tab, "Town bike")
@@ -51,7 +52,7 @@ test "a save that doesn't say how it came about is my work" {
   tab = open_tab("/")
   tab.store(:local, "bench", "\{\"code\": \"{plum_code}\", \"locked\": []}")
   tab.visit("/")
-  open_code(tab, friends_codes[0])
+  open_code(tab, repainted_tourers[0])
   expect earlier(tab) == [plum_card]
 }
 
@@ -73,7 +74,7 @@ test "however two tabs look at codes, a full list of my own bicycles stays as it
 
   looks = Look.all[..] + [Look.code, :code, :undo]
   for _ in 0..30 {
-    (tab, written) = (tabs[rng.below(2)], friends_codes[rng.below(3)])
+    (tab, written) = (tabs[rng.below(2)], repainted_tourers[rng.below(3)])
     match looks[rng.below(looks.size)] {
       :code => open_code(tab, written)
       :undo => tab.press("ctrl+z")
@@ -93,9 +94,9 @@ type Change = part | size | paint | lock
 test "any change makes an opened bicycle mine, unless it's undone" {
   set_time_limit(120s)
   tab = open_tab("/")
-  open_code(tab, friends_codes[0])
+  open_code(tab, repainted_tourers[0])
   tab.visit("/")
-  expect shown_code(tab) == friends_codes[0]
+  expect shown_code(tab) == repainted_tourers[0]
   match each(Change.all) {
     :part => choose(tab, "Saddle", "Perch Blade")
     :size => tab.click("Large")
@@ -113,15 +114,11 @@ test "any change makes an opened bicycle mine, unless it's undone" {
 test "the code of my oldest bicycle opens it as mine, though that pushes it off the list" {
   set_time_limit(180s)
   tab = open_tab("/")
-  for paint in ["Plum", "Tomato", "Marigold", "Moss", "Seafoam", "Cobalt"] {
-    start_from(tab, "Gravel explorer")
-    tab.click(paint)
-  }
-
+  paint_explorers(tab, ["Plum", "Tomato", "Marigold", "Moss", "Seafoam", "Cobalt"])
   open_code(tab, plum_code)
   expect not earlier(tab).has(plum_card)
   tab.reload()
-  open_code(tab, friends_codes[0])
+  open_code(tab, repainted_tourers[0])
   expect earlier(tab)[0] == plum_card
 }
 
@@ -131,7 +128,7 @@ test "a bicycle that one tab made stays mine, though another tab only opened the
   start_from(looker, "Town bike")
   maker.click("Plum")
   if each(true, false) { looker.click("Undo") } else { open_code(looker, plum_code) }
-  open_code(looker, friends_codes[0])
+  open_code(looker, repainted_tourers[0])
   expect earlier(looker) == [plum_card]
 }
 
@@ -145,7 +142,7 @@ test "picking the showroom bicycle whose code was just opened isn't a step" {
 
 test "a lock makes an opened bicycle mine, and it stays mine once that's lifted" {
   tab = open_at_size(1280, 800)
-  open_code(tab, friends_codes[0])
+  open_code(tab, repainted_tourers[0])
   tab.click("Lock the frame")
   expect locked(tab) == ["Frame"]
   tab.click("Lock the frame")
@@ -169,15 +166,11 @@ test "a save says whether its bicycle was only opened" {
 test "with a full list, the first code drops my oldest bicycle, and more codes drop no more" {
   set_time_limit(180s)
   tab = open_at_size(1280, 800)
-  for paint in ["Tomato", "Marigold", "Moss", "Seafoam", "Cobalt", "Plum"] {
-    start_from(tab, "Gravel explorer")
-    tab.click(paint)
-  }
-
-  newest = ["Plum", "Cobalt", "Seafoam", "Moss", "Marigold"]
-  for written in friends_codes[..3] {
+  paint_explorers(tab, ["Tomato", "Marigold", "Moss", "Seafoam", "Cobalt", "Plum"])
+  newest: List<Text> = ["Plum", "Cobalt", "Seafoam", "Moss", "Marigold"]
+  for written in repainted_tourers[..3] {
     open_code(tab, written)
     expect shown_code(tab) == written
-    expect earlier(tab) == newest.map(paint => "Plover Gravel | {paint}, size M | $2,911.10")
+    expect earlier(tab) == explorer_cards(newest)
   }
 }

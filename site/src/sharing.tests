@@ -1,9 +1,8 @@
 import test_tabs { css, open_tab, role }
 import ./helpers { choose, open_at_size, open_code, sheet_titles, shown_code, start_from, total }
+import ./helpers { tourer_code }
 
 with test_tabs
-
-const tourer_code = "5646-4533-2345-34Y4"
 
 test "a code opens its parts, and the sheet's prices add up to its total" {
   tab = open_tab("/")

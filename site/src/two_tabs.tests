@@ -13,7 +13,8 @@ table Fitting | title: Str | gravel: Str           | town: Str {
   large       | "Large"    | "4456-5455-4332-463A" | "6725-3632-7656-49EG"
 }
 
-const friends_code = "4456-5455-4342-363C"
+// The Gravel explorer with the Perch Leather, which no step makes, so it can only be opened.
+const leather_saddle_code = "4456-5455-4342-363C"
 const paints: List<Text> = ["Plum", "Slate", "Lagoon"]
 
 type Step =
@@ -117,7 +118,7 @@ test "whatever two tabs do, a replaced bicycle is listed, and comes back as it w
       :lock => tab.click("Lock the frame")
       :gravel => start_from(tab, "Gravel explorer")
       :town => start_from(tab, "Town bike")
-      :code => open_code(tab, friends_code)
+      :code => open_code(tab, leather_saddle_code)
       :pick => {
         if model.listed.is_empty() { continue }
         row = rng.below(model.listed.size)
@@ -126,7 +127,7 @@ test "whatever two tabs do, a replaced bicycle is listed, and comes back as it w
       }
       :undo => tab.press("ctrl+z")
       :redo => tab.press("ctrl+shift+z")
-      :link => tab.visit("/?bike={friends_code}")
+      :link => tab.visit("/?bike={leather_saddle_code}")
       :reload => tab.reload()
       :new_visit => tab.visit("/")
     }
@@ -134,7 +135,7 @@ test "whatever two tabs do, a replaced bicycle is listed, and comes back as it w
     after = work_in(tab)
     if step == :gravel { expect after.code == fitting.gravel }
     if step == :town { expect after.code == fitting.town }
-    if step is :code | :link { expect after.code == friends_code }
+    if step is :code | :link { expect after.code == leather_saddle_code }
 
     edit trail = trails[turn]
     if step is :link | :reload | :new_visit {
