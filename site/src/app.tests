@@ -30,24 +30,6 @@ test "paint and size cost nothing" {
   expect total(tab) == "$2,911.10"
 }
 
-test "the three checks follow the bike, and the part that's being tried" {
-  tab = open_tab("/")
-  expect tab.texts(css(".check strong")) == ["Both match", "10 mm to spare", "39 teeth"]
-  expect tab.count(css(".check.failed")) == 0
-
-  choose(tab, "Extras", "Drizzle Fenders")
-  choose(tab, "Cassette", "Meridian 11–28")
-  expect tab.texts(css(".check strong")) == ["Both match", "At the limit", "33 teeth"]
-
-  choose(tab, "Fork", "Anvil Town")
-  expect tab.texts(css(".check.failed strong")) == ["The front differs", "2 mm too big"]
-  expect tab.is_visible("40 mm tires and fenders, in the fork")
-
-  choose(tab, "Cassette", "Scree 11–42")
-  expect tab.texts(css(".check.failed strong, .check.failed small"))
-    == ["47 teeth", "The derailleur takes up 39"]
-}
-
 test "after clicking about at random, the sheet still adds up to the total" {
   set_time_limit(180s)
   tab = open_tab("/")

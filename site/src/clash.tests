@@ -172,11 +172,7 @@ test "a control outside a clash keeps the focus, whatever it does to the clash" 
 test "a dialog that closes a clash gives the focus back to the button that opened it" {
   tab = clash_with_history()
   opener = each("Showroom", "Open a code")
-  if opener == "Showroom" {
-    start_from(tab, "Town bike")
-  } else {
-    open_code(tab, tourer_code)
-  }
+  if opener == "Showroom" { start_from(tab, "Town bike") } else { open_code(tab, tourer_code) }
 
   expect tab.is_focused(opener)
 }

@@ -1,5 +1,5 @@
 import test_tabs { BrowserTab, css, open_tab, role, wait }
-import ./helpers { choose, fitted }
+import ./helpers { choose, fitted, open_at_size }
 
 with test_tabs
 
@@ -79,4 +79,39 @@ test "a chain that would sag is shown on the small ring" {
   choose(tab, "Cassette", "Scree 11–42")
   wait(1s)
   expect (tab.attribute(css(".stage .chain"), "d") else "").contains("A60.6,60.6")
+}
+
+test "the bicycle is in the middle of a wide, low window" {
+  set_time_limit(120s)
+  tab = open_at_size(1280, 640)
+  (stage, tires) =
+    (tab.bounding_box(css(".stage")), tab.bounding_box(css(".stage [data-layer=tires]")))
+  expect ((stage.x + stage.width / 2.0) - (tires.x + tires.width / 2.0)).abs() < 2.0
+}
+
+// A line of 12 px text is about this tall.
+const readable_height = 13.0
+
+test "the wheelbase can be read on a phone" {
+  set_time_limit(120s)
+  expect open_at_size(360, 740).bounding_box(css(".wheelbase")).height >= readable_height
+}
+
+test "from a phone to a desk, the wheelbase can be read, and nothing covers it or cuts it off" {
+  set_time_limit(180s)
+  tab = open_tab("/")
+  var unreadable = List<Int>()
+  for (width, height) in [
+    (320, 640), (360, 740), (430, 900), (560, 800), (768, 1024), (897, 740), (960, 760),
+    (1280, 640), (1600, 900), (640, 360), (667, 375), (740, 360), (844, 390), (896, 414),
+  ] {
+    tab.resize(width, height)
+    (label, stage) = (tab.bounding_box(css(".wheelbase")), tab.bounding_box(css(".stage")))
+    neighbors = tab.bounding_boxes(css(".stage button, .stage [data-layer=tires]"))
+    is_whole = label.y + label.height <= stage.y + stage.height
+      and not neighbors.any(box => box.overlaps(label))
+    if label.height < readable_height or not is_whole { unreadable.push(width) }
+  }
+
+  expect unreadable == []
 }

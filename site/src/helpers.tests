@@ -24,6 +24,15 @@ pub fn total(tab: BrowserTab) -> Text { tab.texts(css(".bar .total")).join("") }
 
 pub fn fitted(tab: BrowserTab) -> List<Text> { tab.texts(css(".part[aria-pressed=true] strong")) }
 
+// Whether something that's in view says that this is the fitted part.
+pub fn shows_as_fitted(tab: BrowserTab, title: Str, window_height: Int) -> Bool {
+  marked = css(".shelf p, .part", showing: "Fitted")
+  shelf = tab.bounding_box(css(".shelf"))
+  bottom = min(shelf.y + shelf.height, F64(window_height))
+  box = tab.bounding_boxes(marked)[0]
+  tab.texts(marked)[0].contains(title) and shelf.y <= box.y and box.y + box.height <= bottom
+}
+
 pub fn sheet_titles(tab: BrowserTab) -> List<Text> {
   tab.texts(css(".sheet tbody td:nth-child(2)"))
 }

@@ -37,9 +37,7 @@ fn take_look(look: Look, tab: BrowserTab, own: Work, others: Work) {
 
 data Work { code: Text, locked: List<Text> }
 
-fn work_in(tab: BrowserTab) -> Work {
-  Work { code: shown_code(tab), locked: locked(tab) }
-}
+fn work_in(tab: BrowserTab) -> Work { Work { code: shown_code(tab), locked: locked(tab) } }
 
 fn do_work(tab: BrowserTab, paint: Str, shelf: Str) -> Work {
   tab.click(paint)

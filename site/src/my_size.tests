@@ -1,8 +1,8 @@
 // The customer's own size, and which bicycles come in it.
 import test_tabs { BrowserTab, css, open_tab, role, wait }
 import ./catalog/finishing { FrameSize }
-import ./helpers { earlier, missed_size, open_code, pick_earlier, shown_code, start_from, total }
-import ./helpers { tourer_code }
+import ./helpers { earlier, missed_size, open_at_size, open_code, pick_earlier, shown_code }
+import ./helpers { start_from, total, tourer_code }
 import ./rules/starters { Starter }
 
 with test_tabs
@@ -204,4 +204,18 @@ test "a size that the browser has no room to keep still counts, and the page say
   tab.click("Large")
   tab.click("Undo")
   expect missed_size(tab) == "Large" and tab.has_text(role(:alert), "couldn't be saved")
+}
+
+test "a wrong size is said just below the size buttons, which don't move for it" {
+  set_time_limit(120s)
+  (width, height) = each((320, 640), (844, 390), (1280, 800))
+  tab = open_at_size(width, height)
+  tab.click("Large")
+  tab.click("Undo")
+  (buttons, said) =
+    (tab.bounding_box(css(".finish .segmented")), tab.bounding_box(css(".wrong-size")))
+  expect 0.0 <= said.y - (buttons.y + buttons.height) < 16.0
+  expect said.x <= buttons.x < said.x + said.width and not tab.overflows_horizontally(css("html"))
+  tab.click("Medium")
+  expect tab.bounding_box(css(".finish .segmented")) == buttons
 }

@@ -1,7 +1,8 @@
 // A press that leaves Budget sets the budget, and also does what its control showed.
-import test_tabs { BrowserTab, css, open_tab, wait }
-import ./helpers { ask, button_of, choose, in_offer, lock, open_at_size, open_phone, set_budget }
-import ./helpers { shown_code, standings, start_from, take_offer, total, try_plover_on_trail_bike }
+import test_tabs { BrowserTab, css, open_tab, role, wait }
+import ./helpers { ask, button_of, choose, fitted, in_offer, lock, locked, open_at_size }
+import ./helpers { open_phone, set_budget, shown_code, shows_as_fitted, standings, start_from }
+import ./helpers { take_offer, total, try_plover_on_trail_bike }
 
 with test_tabs
 
@@ -40,6 +41,28 @@ test "on a phone, a tap on an offer or on Never mind isn't lost to the budget th
   tab.tap(control)
   expect shown_code(tab) == code and tab.count(css(".offer-panel")) == 0
   expect standings(tab) == ["Misses your budget. It's {over} over $2,600.00."]
+}
+
+test "on a phone, a tap or a click on a shelf's tab both sets the budget and opens the shelf" {
+  set_time_limit(120s)
+  tab = open_phone()
+  tab.type("Budget", "2600")
+  if each(true, false) { tab.tap(role(:tab, "Saddle")) } else { tab.click(role(:tab, "Saddle")) }
+  expect standings(tab) == ["Misses your budget. It's $311.10 over $2,600.00."]
+  expect shows_as_fitted(tab, "Perch All-Day", 844)
+}
+
+test "nor is a tap on a tab or a shelf lost to a budget that's refused or cleared" {
+  set_time_limit(120s)
+  tab = open_phone()
+  tab.type("Budget", "lots")
+  tab.tap(role(:tab, "Saddle"))
+  expect tab.count(css(".needs .alert")) == 1 and fitted(tab) == ["Perch All-Day"]
+
+  set_budget(tab, "2600")
+  tab.type("Budget", "")
+  tab.tap("Lock the saddle")
+  expect standings(tab) == [] and locked(tab) == ["Saddle"]
 }
 
 test "a click on mph both sets the budget and shows mph" {
@@ -153,4 +176,21 @@ test "the budget is set even if the press ends in no click" {
   }
 
   expect standings(tab).size == 1 and total(tab) == "$2,911.10"
+}
+
+test "a press that's held, and let go somewhere else, still sets the budget" {
+  set_time_limit(120s)
+  tab = open_phone()
+  tab.type("Budget", "2600")
+  tab.hover(role(:tab, "Saddle"))
+  tab.pointer_down()
+  wait(2s)
+  tab.point_at(css("h1"), 5.0, 5.0)
+  tab.pointer_up()
+  expect standings(tab).size == 1 and fitted(tab) == ["Plover Gravel"]
+
+  // With no press under way, there's nothing to wait for.
+  tab.type("Budget", "")
+  tab.focus("Hills")
+  expect standings(tab) == []
 }

@@ -1,5 +1,5 @@
-import test_tabs { css, open_tab, wait }
-import ./helpers { choose, open_at_size }
+import test_tabs { BrowserTab, css, open_tab, wait }
+import ./helpers { choose, open_at_size, start_from, take_offer }
 
 with test_tabs
 
@@ -50,4 +50,31 @@ test "the wheels turn only while it's pedaled" {
   stopped = tab.attribute(wheel, "transform")
   wait(300ms)
   expect stopped != at_rest and tab.attribute(wheel, "transform") == stopped
+}
+
+fn rows_of_gears(tab: BrowserTab) -> Int {
+  Set.of(tab.bounding_boxes(css(".gear")).map(box => box.y.to_fixed(0))).size
+}
+
+test "the Pocket rocket's gear chart lies across at 960 wide, and stands on end on a phone" {
+  set_time_limit(120s)
+  (width, rows) = each((960, 1), (360, 11))
+  tab = open_at_size(width, 760)
+  start_from(tab, "Pocket rocket")
+  wait(1s)
+  expect rows_of_gears(tab) == rows
+}
+
+// This cassette has the closest cogs in the catalog, and 945 is what a scroll bar leaves of 960.
+test "a chart of one ring that lies across has no gears that touch" {
+  set_time_limit(120s)
+  tab = open_at_size(945, 760)
+  start_from(tab, "Trail bike")
+  choose(tab, "Cassette", "Zenith 11–36")
+  take_offer(tab, "Closest match")
+  tab.reload()
+  boxes = tab.bounding_boxes(css(".gear"))
+  expect boxes.size == 12 and rows_of_gears(tab) == 1
+  expect every at in 1..12 { not boxes[at - 1].overlaps(boxes[at]) }
+  expect not tab.overflows_horizontally(css(".gears"))
 }

@@ -38,6 +38,15 @@ test "the sheet can be sorted by price, which changes neither its total nor its 
   expect shown_code(tab) == "6725-3632-7656-39DE"
 }
 
+test "a printout has the sheet, the code and the chart, and not the catalog" {
+  set_time_limit(120s)
+  tab = open_tab("/")
+  expect tab.is_visible(css(".catalog"))
+  tab.set_printing(true)
+  expect tab.is_visible(css(".sheet .portrait")) and tab.is_visible(css(".sheet code"))
+  expect tab.is_visible(css(".ladder")) and not tab.is_visible(css(".catalog"))
+}
+
 test "a copied code or link gives a friend the same bicycle, whatever they had locked" {
   set_time_limit(120s)
   tab = open_tab("/")
