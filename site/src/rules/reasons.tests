@@ -63,12 +63,15 @@ fn false_reasons(chains: [Chain], start: Build, wanted: Needs) -> List<Text> {
   for chain in chains {
     var so_far = start
     for swap in chain.swaps {
-      if not (swap.reason.is_in(so_far, wanted) and is_truly_for(swap, so_far, chain.outcome)) {
+      is_due = swap.reason.is_in(so_far, wanted) and swap.reason.slots().has(swap.part.slot())
+      if not (is_due and is_truly_for(swap, so_far, chain.outcome)) {
         found.push("{swap.part.title()}: {wording.reason(swap, so_far)}")
       }
 
       so_far = so_far.with_part(swap.part)
     }
+
+    expect so_far == chain.outcome
   }
 
   found
@@ -105,6 +108,32 @@ test "from bicycle to bicycle, with any locks and needs, each swap helps to mend
     expect false_reasons(chains, start, wanted) == []
     if not chains.is_empty() { bike = chains[rng.below(chains.size)].outcome }
   }
+}
+
+test "each swap in a clash's usual offers is for a clash that it helps to mend" (
+  starter: Starter,
+  part: Part,
+) {
+  set_time_limit(120s)
+  start = starter.bike.with_part(part)
+  chains = offers_for(start, [part.slot()]).map(offer => offer.chain)
+
+  // With no needs set, a need can't be a true reason.
+  expect false_reasons(chains, start, Needs {}) == []
+}
+
+test "each swap toward the needs helps to mend a clash, or a need that's missed at its turn" (
+  starter: Starter,
+  chosen: Part?,
+  hills: Hills,
+  tens_of_dollars: u8,
+) {
+  set_time_limit(120s)
+  wanted = Needs { budget: Budget.of(Usd.units(130_000 + 1000 * Int(tens_of_dollars))), hills }
+  part = chosen else starter.bike.part(:saddle)
+  start = starter.bike.with_part(part)
+  offer = offer_for_needs(start, [part.slot()], wanted) else return
+  expect false_reasons([offer.chain], start, wanted) == []
 }
 
 // The Dove is needed for the tires' height, but it clears only 48 mm of width to the Wren's 54.
