@@ -109,6 +109,13 @@ pub data Room { beside: Int, above: Int }
 
 fn Room.least(self) -> Int { min(@beside, @above) }
 
+pub type Rub = too_wide | too_tall
+
+// What's wrong with a tire that rubs. If it's both too wide and too tall, it's said to be too wide.
+pub fn Room.rub(self) -> Rub {
+  if @beside < 0 { :too_wide } else { :too_tall }
+}
+
 pub fn spare_in_frame(build: Build) -> Int { room_in_frame(build).least() }
 pub fn spare_in_fork(build: Build) -> Int { room_in_fork(build).least() }
 

@@ -50,7 +50,7 @@ fn next_swap(goal: Build, build: Build, wanted: Needs) -> Swap? {
 
   reason = try faults_in(build, wanted).min_by(turn)
   parts = reason.slots().map(slot => goal.part(slot)).filter(part => not build.has(part))
-  Swap { part: try parts.min_by(part => extent(reason, part, build, goal)), reason }
+  Swap { part: try most_helpful(parts, reason, build, goal), reason }
 }
 
 // A clash follows the swap that caused it. The budget is last, since the others move the total.
@@ -60,12 +60,11 @@ table turn(fault: Fault) -> Int {
   :miss(:budget) => 2
 }
 
-// A measure of the fault once `part` is fitted, which is least for the swap that helps most.
-fn extent(fault: Fault, part: Part, build: Build, goal: Build) -> F64 {
+fn most_helpful(parts: [Part], fault: Fault, build: Build, goal: Build) -> Part? {
   match fault {
-    :clash(rule) => F64(Int(help(rule, part, build, goal)))
-    :miss(:hills) => gears.lowest_meters(build.with_part(part))
-    :miss(:budget) => F64(sheet.total(build.with_part(part)).units)
+    :clash(rule) => parts.min_by(part => Int(help(rule, part, build, goal)))
+    :miss(:hills) => parts.min_by(part => gears.lowest_meters(build.with_part(part)))
+    :miss(:budget) => parts.min_by(part => sheet.total(build.with_part(part)))
   }
 }
 
@@ -94,7 +93,9 @@ fn is_eased(rule: Rule, was: Build, now: Build) -> Bool {
   }
 }
 
-// A tire that's both too wide and too tall is said to be too wide.
 fn has_more_room(was: Room, now: Room) -> Bool {
-  if was.beside < 0 { now.beside > was.beside } else { now.above > was.above }
+  match was.rub() {
+    :too_wide => now.beside > was.beside
+    :too_tall => now.above > was.above
+  }
 }

@@ -3,7 +3,7 @@ import ../catalog/parts { Part }
 import ../catalog/standards { Usd }
 import ./build { Build }
 import ./code { CodeError }
-import ./fit { Rule }
+import ./fit { Room, Rule }
 import ./gears
 import ./needs { Need, Needs }
 import ./sheet
@@ -126,8 +126,8 @@ pub fn clash(rule: Rule, build: Build) -> Text {
       "The front wheel has a {wheels.front.label}, and the fork takes a {fork.axle.label}."
     :tire_diameter => "The tires are {tires.rim.label}, and the rims are {wheels.rim.label}."
     :tire_width => "The tires are {tires.width} mm wide, and the rims take {wheels.min_tire} to {wheels.max_tire} mm."
-    :frame_clearance => rubbing(build, "frame", frame.max_width, frame.max_radius)
-    :fork_clearance => rubbing(build, "fork", fork.max_width, fork.max_radius)
+    :frame_clearance => rubbing(build, "frame", fit.room_in_frame(build), frame.max_width)
+    :fork_clearance => rubbing(build, "fork", fit.room_in_fork(build), fork.max_width)
     :pedal_clearance => low_cranks(build)
     :frame_brake => "These are {brakes.mount.label}, and the frame takes {frame.mount.label}."
     :fork_brake => "These are {brakes.mount.label}, and the fork takes {fork.mount.label}."
@@ -153,19 +153,13 @@ pub fn clash(rule: Rule, build: Build) -> Text {
   }
 }
 
-fn rubbing(build: Build, place: Str, max_width: Int, max_radius: Int) -> Text {
-  (subject, fenders) = if build.extras.has_fenders {
-    ("The tires and fenders", fit.fender_room)
-  } else {
-    ("The tires", 0)
+fn rubbing(build: Build, place: Str, room: Room, max_width: Int) -> Text {
+  subject = if build.extras.has_fenders { "The tires and fenders" } else { "The tires" }
+  match room.rub() {
+    :too_wide =>
+      "{subject} need {max_width - room.beside} mm of width, and the {place} clears {max_width} mm."
+    :too_tall => "{subject} stand {-room.above} mm too tall for the {place}."
   }
-
-  width = build.tires.width + fenders
-  if width > max_width {
-    return "{subject} need {width} mm of width, and the {place} clears {max_width} mm."
-  }
-
-  "{subject} stand {build.tires.radius() + fenders - max_radius} mm too tall for the {place}."
 }
 
 fn low_cranks(build: Build) -> Text {
