@@ -4,6 +4,7 @@ import ../geometry/chain
 import ../geometry/layout { Layout }
 import ../geometry/point { Point }
 import ../rules/build { Build }
+import ../rules/faults { Fault }
 import ../rules/fit { Rule }
 import ../rules/swaps { Swap }
 import ./cockpit
@@ -16,7 +17,7 @@ pub view ClashPins(build: Build, layout: Layout) {
   }
 }
 
-pub view SwapPins(swaps: [Swap], build: Build, layout: Layout) {
+pub view SwapPins(swaps: [Swap<Fault>], build: Build, layout: Layout) {
   for step, swap in swaps key swap.part.slot() {
     <Pin at={place_of(swap.part.slot(), build, layout)} label="{step + 1}" color="#2c2a26"/>
   }

@@ -1,20 +1,24 @@
 // Picks, from all the ways to admit a part, the few that are worth showing.
 import ../catalog/parts { Slot }
 import ./build { Build }
+import ./faults { Fault }
 import ./fit { is_compatible }
 import ./needs { Needs }
 import ./reasons
 import ./search
 import ./search_spec { remoteness, would_do }
 import ./sheet
-import ./swaps { Chain, shortest_chains }
+import ./swaps { Chain, Guess, shortest_chains }
 import ./swaps_spec { distance, is_sound }
 
 // How many more swaps than the fewest an offer may take in order to keep a part.
 const max_detour = 2
 
 pub type Merit = closest | cheapest | keeps(Slot) | meets_needs
-pub data Offer { merit: Merit, chain: Chain }
+pub data Offer { merit: Merit, chain: Chain<Fault> }
+
+// A chain that's going to be offered, as the search found it.
+data Pick { merit: Merit, chain: Chain<Guess> }
 
 // Up to three different ways to mend `build`, of which the first has the fewest swaps.
 pub fn offers_for(build: Build, held: [Slot]) -> List<Offer> {
@@ -27,16 +31,15 @@ pub fn offers_for(build: Build, held: [Slot]) -> List<Offer> {
 
   shortest = shortest_chains(build, held)
   closest = closest_of(shortest, build) else return []
-  var offers: List<Offer> = [Offer { merit: :closest, chain: closest }]
+  var picks: List<Pick> = [Pick { merit: :closest, chain: closest }]
 
-  if cheaper_than(closest, shortest) is some(chain) {
-    offers.push(Offer { merit: :cheapest, chain })
-  }
+  if cheaper_than(closest, shortest) is some(chain) { picks.push(Pick { merit: :cheapest, chain }) }
 
-  if another_way(offers, build, held) is some(offer) { offers.push(offer) }
+  if another_way(picks, build, held) is some(pick) { picks.push(pick) }
 
-  // This comes last, since the order of the first offer's swaps decides which part another keeps.
-  offers.map(offer => Offer { ..offer, chain: reasons.with_true_reasons(offer.chain, build) })
+  // This comes last, since it can reorder swaps, and the first pick's order decides which part
+  // another keeps.
+  picks.map(pick => Offer { merit: pick.merit, chain: reasons.explained(pick.chain, build) })
 }
 
 // The way to mend `build` and meet the needs that leaves it most as it is.
@@ -57,35 +60,35 @@ pub fn offer_for_needs(build: Build, held: [Slot], wanted: Needs) -> Offer? {
 }
 
 // Replacing like with like is judged by price. A new frame is a new bicycle, so that comes last.
-fn closest_of(chains: [Chain], build: Build) -> Chain? {
+fn closest_of(chains: [Chain<Guess>], build: Build) -> Chain<Guess>? {
   claim if result is some(chain) { chains.has(chain) } else { chains.is_empty() }
 
   chains.min_by(chain => (chain.outcome.frame != build.frame, price_drift(chain, build)))
 }
 
-fn price_drift(chain: Chain, build: Build) -> Int {
+fn price_drift(chain: Chain<Guess>, build: Build) -> Int {
   chain.swaps.sum(swap => (swap.part.price() - build.part(swap.part.slot()).price()).abs().units)
 }
 
-fn cheaper_than(rival: Chain, chains: [Chain]) -> Chain? {
+fn cheaper_than(rival: Chain<Guess>, chains: [Chain<Guess>]) -> Chain<Guess>? {
   claim if result is some(chain) { chains.has(chain) }
 
   cheapest = try chains.min_by(chain => sheet.total(chain.outcome))
   if sheet.total(cheapest.outcome) < sheet.total(rival.outcome) { cheapest } else { none }
 }
 
-// An offer that keeps a part which all of these offers would replace.
-fn another_way(offers: [Offer], build: Build, held: [Slot]) -> Offer? {
-  claim if result is some(offer) { is_sound(offer.chain, build, held) }
+// A pick that keeps a part which all of these would replace.
+fn another_way(picks: [Pick], build: Build, held: [Slot]) -> Pick? {
+  claim if result is some(pick) { is_sound(pick.chain, build, held) }
 
-  first = (try offers.first()).chain
+  first = (try picks.first()).chain
   for swap in first.swaps {
     slot = swap.part.slot()
-    if offers.any(offer => offer.chain.outcome.has(build.part(slot))) { continue }
+    if picks.any(pick => pick.chain.outcome.has(build.part(slot))) { continue }
 
     chain = closest_of(shortest_chains(build, held + [slot]), build) else continue
     if chain.swaps.size <= first.swaps.size + max_detour {
-      return Offer { merit: :keeps(slot), chain }
+      return Pick { merit: :keeps(slot), chain }
     }
   }
 

@@ -7,32 +7,39 @@ import ./fit { Room, Rule }
 import ./gears
 import ./needs { Needs }
 import ./sheet
-import ./swaps { Chain, Swap }
+import ./swaps { Chain, Guess, Swap }
 import ./swaps_spec { distance, lists_its_changes }
 
-// The search gives a swap the clash that led it to that slot, which another swap may be what mends.
-// If it has done that, the same swaps are put in another order.
-pub fn with_true_reasons(chain: Chain, build: Build) -> Chain {
+// A chain from the search, with a reason for each swap. If every guess is right, those are the
+// reasons. Otherwise the same swaps are put in another order.
+pub fn explained(chain: Chain<Guess>, build: Build) -> Chain<Fault> {
   proved require lists_its_changes(chain, build)
   proved require chain.swaps.size == distance(build, chain.outcome)
   claim result.outcome == chain.outcome and result.swaps.size == chain.swaps.size
   claim lists_its_changes(result, build)
 
+  swaps = if are_guesses_right(chain, build) {
+    chain.swaps.map(swap => Swap { part: swap.part, reason: Fault.clash(swap.reason.clash) })
+  } else {
+    swaps_toward(chain.outcome, build, Needs {})
+  }
+
+  Chain { swaps, outcome: chain.outcome }
+}
+
+fn are_guesses_right(chain: Chain<Guess>, build: Build) -> Bool {
   var so_far = build
   for swap in chain.swaps {
-    if swap.reason is :clash(rule) and help(rule, swap.part, so_far, chain.outcome) == :no_help {
-      return Chain { ..chain, swaps: swaps_toward(chain.outcome, build, Needs {}) }
-    }
-
+    if help(swap.reason.clash, swap.part, so_far, chain.outcome) == :no_help { return false }
     so_far = so_far.with_part(swap.part)
   }
 
-  chain
+  true
 }
 
 // `goal` has no faults, and is the nearest such build to `build`. So there's a fault at every step
 // short of it, or the build at that step would be nearer.
-pub fn swaps_toward(goal: Build, build: Build, wanted: Needs) -> List<Swap> {
+pub fn swaps_toward(goal: Build, build: Build, wanted: Needs) -> List<Swap<Fault>> {
   proved require goal.size == build.size and goal.paint == build.paint
   claim lists_its_changes(Chain { swaps: result, outcome: goal }, build)
   claim result.size == distance(build, goal)
@@ -45,7 +52,7 @@ pub fn swaps_toward(goal: Build, build: Build, wanted: Needs) -> List<Swap> {
 }
 
 // Of the swaps that are left, the one that does most to mend the most pressing fault.
-fn next_swap(goal: Build, build: Build, wanted: Needs) -> Swap? {
+fn next_swap(goal: Build, build: Build, wanted: Needs) -> Swap<Fault>? {
   claim if result is some(swap) { goal.has(swap.part) and not build.has(swap.part) }
 
   reason = try faults_in(build, wanted).min_by(turn)

@@ -35,7 +35,7 @@ fn shortfall(rule: Rule, told: Build, build: Build) -> Int? {
   }
 }
 
-fn is_truly_for(swap: Swap, before: Build, outcome: Build) -> Bool {
+fn is_truly_for(swap: Swap<Fault>, before: Build, outcome: Build) -> Bool {
   (replaced, after) = (before.part(swap.part.slot()), before.with_part(swap.part))
   match swap.reason {
     :clash(rule) if rule.holds(after) => true
@@ -52,13 +52,13 @@ fn is_truly_for(swap: Swap, before: Build, outcome: Build) -> Bool {
 }
 
 // Every chain that's offered for `part`, with the one for the needs last.
-fn chains_for(start: Build, held: [Slot], wanted: Needs) -> List<Chain> {
+fn chains_for(start: Build, held: [Slot], wanted: Needs) -> List<Chain<Fault>> {
   var offers = offers_for(start, held)
   if offer_for_needs(start, held, wanted) is some(offer) { offers.push(offer) }
   offers.map(offer => offer.chain)
 }
 
-fn false_reasons(chains: [Chain], start: Build, wanted: Needs) -> List<Text> {
+fn false_reasons(chains: [Chain<Fault>], start: Build, wanted: Needs) -> List<Text> {
   var found = List<Text>()
   for chain in chains {
     var so_far = start

@@ -1,18 +1,22 @@
 // The search for swaps that mend a build. The words that its claims use are in swaps_spec.stet.
 import ../catalog/parts { Part, Slot }
 import ./build { Build }
-import ./faults { Fault }
 import ./fit { Rule, broken_rules, is_compatible }
 import ./swaps_spec { can_reach, is_sound }
 
-// Fit `part`, because the build has the fault `reason` once the swaps before this one are made.
-pub data Swap { part: Part, reason: Fault }
+// Fit `part`, for a reason that's about the build once the swaps before this one are made. The
+// search has only a Guess at that. An offer has a Fault that the swap helps to mend, from
+// reasons.stet.
+pub data Swap<Reason> { part: Part, reason: Reason }
+
+// The clash that led the search to a swap's slot, though it may be another swap that mends it.
+pub data Guess { clash: Rule }
 
 // Swaps in the order that each leads to the next, and the build that they end in.
-pub data Chain { swaps: List<Swap>, outcome: Build }
+pub data Chain<Reason> { swaps: List<Swap<Reason>>, outcome: Build }
 
 // Finds the chains that have the fewest swaps. There are none only if `build` can't be mended.
-pub fn shortest_chains(build: Build, held: [Slot]) -> List<Chain> {
+pub fn shortest_chains(build: Build, held: [Slot]) -> List<Chain<Guess>> {
   claim every chain in result { is_sound(chain, build, held) }
   claim every goal: Build {
     if is_compatible(goal) and goal.agrees_with(build, held) {
@@ -35,7 +39,7 @@ pub fn shortest_chains(build: Build, held: [Slot]) -> List<Chain> {
 //
 // Only swapping one of a rule's parts can mend it. So this takes one broken rule, tries every other
 // part in each of its slots, and goes on to whatever is broken then. No slot is swapped twice.
-pub fn chains(build: Build, held: [Slot], limit: Size) -> List<Chain> {
+pub fn chains(build: Build, held: [Slot], limit: Size) -> List<Chain<Guess>> {
   claim every chain in result { is_sound(chain, build, held) and chain.swaps.size <= limit }
   claim if result.is_empty() {
     every goal: Build { not can_reach(goal, build, held, limit) }
@@ -44,7 +48,7 @@ pub fn chains(build: Build, held: [Slot], limit: Size) -> List<Chain> {
   rule = tightest_broken_rule(build, held) else return [Chain { swaps: [], outcome: build }]
 
   // A slot stays settled once it's been tried, or the same outcome would be found in two orders.
-  var found = List<Chain>(), settled: List<Slot> = held
+  var found = List<Chain<Guess>>(), settled: List<Slot> = held
   for at, slot in rule.slots {
     invariant every tried in rule.slots[..at] { settled.has(tried) }
     invariant if found.is_empty() {
@@ -77,11 +81,11 @@ fn tightest_broken_rule(build: Build, held: [Slot]) -> Rule? {
 // The chains whose first swap is in `slot`.
 fn chains_from_slot(
   slot: Slot,
-  reason: Rule,
+  clash: Rule,
   build: Build,
   held: [Slot],
   limit: Size,
-) -> List<Chain> {
+) -> List<Chain<Guess>> {
   proved require not held.has(slot)
   claim every chain in result { is_sound(chain, build, held) and chain.swaps.size <= limit }
   claim if result.is_empty() {
@@ -93,7 +97,7 @@ fn chains_from_slot(
   if limit == 0 { return [] }
 
   parts = slot.parts()
-  var found = List<Chain>()
+  var found = List<Chain<Guess>>()
   for at, part in parts {
     invariant if found.is_empty() {
       every goal: Build {
@@ -104,7 +108,7 @@ fn chains_from_slot(
     }
 
     if not build.has(part) {
-      found.append(chains_from_swap(Swap { part, reason: :clash(reason) }, build, held, limit))
+      found.append(chains_from_swap(Swap { part, reason: Guess { clash } }, build, held, limit))
     }
   }
 
@@ -112,7 +116,12 @@ fn chains_from_slot(
 }
 
 // The chains that begin with `swap`.
-fn chains_from_swap(swap: Swap, build: Build, held: [Slot], limit: Size) -> List<Chain> {
+fn chains_from_swap(
+  swap: Swap<Guess>,
+  build: Build,
+  held: [Slot],
+  limit: Size,
+) -> List<Chain<Guess>> {
   proved require limit > 0 and not held.has(swap.part.slot()) and not build.has(swap.part)
   claim every chain in result { is_sound(chain, build, held) and chain.swaps.size <= limit }
   claim if result.is_empty() {

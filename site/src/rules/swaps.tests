@@ -8,9 +8,9 @@ test "each swap in a chain answers the one before it" {
   start = Starter.classic.bike.with_part(:crankset(:triple))
   swaps = shortest_chains(start, [:crankset])[0].swaps
   expect swaps == [
-    Swap { part: :levers(:drop_nine), reason: :clash(:lever_rings) },
-    Swap { part: :derailleur(:nine_long), reason: :clash(:lever_speeds) },
-    Swap { part: :cassette(:nine_25), reason: :clash(:derailleur_speeds) },
+    Swap { part: :levers(:drop_nine), reason: Guess { clash: :lever_rings } },
+    Swap { part: :derailleur(:nine_long), reason: Guess { clash: :lever_speeds } },
+    Swap { part: :cassette(:nine_25), reason: Guess { clash: :derailleur_speeds } },
   ]
 }
 

@@ -5,14 +5,14 @@ import ./fit { Rule, is_compatible }
 import ./swaps { Chain }
 
 // The chain ends in a compatible build, keeps every held part, and lists just what it changes.
-pub spec fn is_sound(chain: Chain, start: Build, held: [Slot]) -> Bool {
+pub spec fn is_sound<Reason>(chain: Chain<Reason>, start: Build, held: [Slot]) -> Bool {
   is_compatible(chain.outcome)
     and chain.outcome.agrees_with(start, held)
     and lists_its_changes(chain, start)
     and chain.swaps.size == distance(start, chain.outcome)
 }
 
-pub spec fn lists_its_changes(chain: Chain, start: Build) -> Bool {
+pub spec fn lists_its_changes<Reason>(chain: Chain<Reason>, start: Build) -> Bool {
   Chain { swaps, outcome } = chain
   are_made = every swap in swaps { outcome.has(swap.part) and not start.has(swap.part) }
   are_all = every slot: Slot {

@@ -3,6 +3,7 @@ import ../catalog/parts { Part }
 import ../catalog/standards { Usd }
 import ./build { Build }
 import ./code { CodeError }
+import ./faults { Fault }
 import ./fit { Room, Rule }
 import ./gears
 import ./needs { Need, Needs }
@@ -103,7 +104,7 @@ fn belongs_after(before: Str, word: Str) -> Bool {
 }
 
 // Says why a swap is made, given the build just before it.
-pub fn reason(swap: Swap, before: Build) -> Text {
+pub fn reason(swap: Swap<Fault>, before: Build) -> Text {
   match swap.reason {
     :clash(rule) => clash(rule, before)
     :miss(:hills) => "It lowers the lowest gear, for your hills."

@@ -3,6 +3,7 @@ import icons { Icon }
 import ../customer
 import ../rules/build { Build }
 import ../rules/code
+import ../rules/faults { Fault }
 import ../rules/needs { Needs }
 import ../rules/offers { Merit, Offer }
 import ../rules/sheet
@@ -78,13 +79,13 @@ view Misses(outcome: Build) {
   }
 }
 
-fn made(swaps: [Swap], start: Build) -> Build {
+fn made(swaps: [Swap<Fault>], start: Build) -> Build {
   var so_far = start
   for swap in swaps { so_far = so_far.with_part(swap.part) }
   so_far
 }
 
-view SwapRow(number: Int, swap: Swap, before: Build, is_different: Bool) {
+view SwapRow(number: Int, swap: Swap<Fault>, before: Build, is_different: Bool) {
   slot = swap.part.slot()
 
   <li class="swap">
