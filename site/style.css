@@ -1,4 +1,5 @@
 @import "stet/look";
+@import "./phone.css";
 
 @palette { color: #14707d; gray: warm }
 
@@ -11,21 +12,18 @@
   --ink: #2c2a26;
   --pencil: #6b655a;
   --bar-height: 3.75rem;
+  --drawing-gap: 0.75rem;
   --stage-height: clamp(20rem, 100dvh - 17rem, 44vw);
 }
 
+/* In a narrow window the drawing sticks to the top. phone.css goes on from here. */
 @media screen and (max-width: 56rem) {
   :root {
     --stage-height: min(66vw, 34svh);
     --drawing-bottom: calc(var(--stage-height) + 0.5rem);
     /* This keeps whatever is scrolled to from ending up under the drawing. */
-    scroll-padding-top: calc(var(--drawing-bottom) + 0.75rem);
+    scroll-padding-top: calc(var(--drawing-bottom) + var(--drawing-gap));
   }
-}
-
-/* A phone that's held sideways has the drawing beside the rest, so it can have the full height. */
-@media screen and (34rem < width <= 56rem) and (height <= 30rem) {
-  :root { --stage-height: calc(100svh - 5.75rem); --drawing-bottom: 0px }
 }
 
 /* The paper is no larger for a browser that's set to larger text. */

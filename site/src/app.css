@@ -37,7 +37,8 @@ main {
   height: calc(100dvh - var(--bar-height) - 1rem);
 }
 
-/* On a phone it's the drawing that stays in view, while the catalog scrolls under it. */
+/* In a narrow window it's the drawing that stays in view, while the catalog scrolls under it.
+   site/phone.css changes that for a phone that's held sideways. */
 @media screen and (max-width: 56rem) {
   .page { padding-inline: 0.6rem }
   .bar { position: static; flex-wrap: wrap; padding-block: 0.5rem }
@@ -45,19 +46,6 @@ main {
   main, .builder { display: flex; flex-direction: column; gap: 0.75rem }
   .drawing { position: sticky; top: 0; z-index: 2; padding-block: 0.25rem; background: var(--desk) }
   .parts { position: static; height: auto }
-}
-
-/* Held sideways, it has no height to spare, so the drawing stays beside what scrolls. */
-@media screen and (34rem < width <= 56rem) and (height <= 30rem) {
-  .builder {
-    display: grid;
-    grid-template-columns: minmax(0, 1fr) clamp(18.75rem, 42vw, 22rem);
-    grid-template-rows: auto auto 1fr;
-    align-items: start;
-  }
-
-  .drawing { grid-row: span 3 }
-  .parts { grid-area: 3 / 2 }
 }
 
 /* A printout has the build sheet, and then the gear chart. */

@@ -35,8 +35,8 @@
 .slots :global(svg) { width: 0.8rem; height: 0.8rem; margin-inline-start: 0.2rem }
 .lock { flex: none }
 
-.drawer { display: grid; min-height: 0; margin: 0; padding: 0 }
-.drawer > :global(*) { overflow-y: auto; padding: 0.9rem }
+.drawer { --drawer-padding: 0.9rem; display: grid; min-height: 0; margin: 0; padding: 0 }
+.drawer > :global(*) { overflow-y: auto; padding: var(--drawer-padding) }
 
 .shelf header {
   display: flex;
@@ -45,15 +45,20 @@
   gap: 0.75rem;
 }
 
-.shelf { scroll-padding-top: 2.25rem }
+/* On a desk the shelf scrolls by itself, and the Fitted line sticks to its top. This much is kept
+   clear there, so that a part which is scrolled to doesn't end up under that line. */
+.shelf { --fitted-room: 2.25rem; scroll-padding-top: var(--fitted-room) }
 
 .fitted {
+  /* It covers the shelf's padding, above and beside it, or the parts would show there as they pass. */
   position: sticky;
-  top: -0.9rem;
+  top: calc(-1 * var(--drawer-padding));
   z-index: 1;
-  margin: 0 -0.9rem 2px;
-  scroll-margin-top: -2.25rem;
-  padding: 0.35rem 0.9rem;
+  margin: 0 calc(-1 * var(--drawer-padding)) 2px;
+  padding: 0.35rem var(--drawer-padding);
+  /* The room is for this very line. Otherwise it would seem hidden while it's stuck, and
+     answer.stet's scrolling to it would move the shelf. */
+  scroll-margin-top: calc(-1 * var(--fitted-room));
   background: var(--card);
   color: var(--primary-text);
   font-size: 0.9rem;
@@ -90,8 +95,14 @@
 .breaks { display: flex; flex-wrap: wrap; grid-column: 2 / -1; gap: 0.25rem; margin-top: 0.15rem }
 .price, .verdict { justify-self: end; font-variant-numeric: tabular-nums }
 
+/* In a narrow window it's the page that scrolls, and style.css has it stop a gap below the drawing. */
 @media (max-width: 56rem) {
   .catalog, .drawer > :global(*) { overflow: visible }
-  .fitted { top: var(--drawing-bottom); scroll-margin-block: -0.75rem 0.5rem }
-  .part { scroll-margin-top: 1.5rem }
+
+  /* The line sticks just below the drawing, which is in that gap, so again it takes the room back.
+     If it's scrolled to from above, it stops a little short of the screen's edge. */
+  .fitted { top: var(--drawing-bottom); scroll-margin-block: calc(-1 * var(--drawing-gap)) 0.5rem }
+
+  /* A part has to clear the line too, and the gap is already some of that room. */
+  .part { scroll-margin-top: calc(var(--fitted-room) - var(--drawing-gap)) }
 }

@@ -1,3 +1,5 @@
+/* What changes on a phone is in site/phone.css. */
+
 .stage {
   position: relative;
   container-type: size;
@@ -44,22 +46,3 @@
 }
 
 .wrong-size :global(svg) { flex: none }
-
-/* These are a phone that's upright, and one that's held sideways. */
-@media (max-width: 34rem), (max-width: 56rem) and (max-height: 30rem) {
-  .corner { inset: 0.5rem 0.5rem auto auto }
-  .choice { column-gap: 0.3rem }
-  .wrong-size { flex: 1 }
-  .caption { inset: 0.5rem auto auto 0.7rem }
-}
-
-/* On a small stage the buttons would cover the wheels, and a pinch or a double tap zooms anyway. */
-@media (max-width: 34rem), (max-width: 50rem) and (max-height: 30rem) {
-  .stage :global(button:not(.pedal)) { display: none }
-}
-
-/* Sideways the bicycle reaches the stage's edges, so these keep off its saddle and front wheel. */
-@media (34rem < width <= 56rem) and (height <= 30rem) {
-  .caption { top: 0.15rem }
-  .stage :global(:has(> button:not(.pedal))) { flex-direction: column; inset: 2.4rem 0.25rem auto auto }
-}

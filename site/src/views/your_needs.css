@@ -1,3 +1,5 @@
+/* What changes on a phone is in site/phone.css. */
+
 .needs {
   display: grid;
   grid-template-columns: 1fr minmax(0, 12rem) 8.5rem;
@@ -23,16 +25,3 @@ input { min-width: 0 }
 .standing.missed { --tone: var(--destructive) }
 .standing b, .standing :global(svg) { color: var(--tone) }
 .standing :global(svg) { flex: none; margin-top: 0.15rem }
-
-/* These are a phone that's upright, and one that's held sideways. */
-@media (max-width: 34rem), (max-width: 56rem) and (max-height: 30rem) {
-  .needs { grid-template-columns: min-content minmax(0, 1fr) 5.75rem; gap: 0.3rem 0.5rem; padding: 0.35rem 0.6rem 0.55rem }
-  h2 { font-size: 1rem; line-height: 1.15 }
-  .standings:has(+ .meet), .meet { grid-column: 1 / -1 }
-}
-
-/* Beside the heading, the largest budget would be cut off. */
-@media (max-width: 22rem), (34rem < width <= 50rem) and (height <= 30rem) {
-  .needs { grid-template-columns: minmax(0, 1fr) 5.75rem }
-  h2 { grid-column: 1 / -1 }
-}
