@@ -3,10 +3,10 @@ import site
 import widgets/shortcuts
 import widgets/toasts
 import widgets/tooltips
-import ./customer
 import ./memory
+import ./my_needs
+import ./my_size
 import ./press
-import ./rider
 import ./rules/session { Session }
 import ./rules/sheet
 import ./rules/wording
@@ -45,11 +45,11 @@ claim never uses memory.keep except [work.step, work.retrace]
 claim never uses memory.keep_in_tab except [work.step, work.retrace, work.open_link]
 
 // Only pressing S, M or L sets the customer's size.
-claim never uses rider.set_size except [stage.SizeButtons]
+claim never uses my_size.set except [stage.SizeButtons]
 
 // Only its own field changes a need, so the Showroom, codes, links and Undo leave the needs alone.
-claim never uses customer.set_budget except [YourNeeds]
-claim never uses customer.set_hills except [YourNeeds]
+claim never uses my_needs.set_budget except [YourNeeds]
+claim never uses my_needs.set_hills except [YourNeeds]
 
 // Only its own button takes away the notice of a save that couldn't be opened.
 claim never uses memory.dismiss except [Notices]

@@ -7,7 +7,7 @@ import router
 import storage
 import widgets/toasts
 import ./catalog/parts { Slot }
-import ./rider
+import ./my_size
 import ./rules/bench { Bench }
 import ./rules/code
 import ./rules/earlier { Arrival }
@@ -37,7 +37,7 @@ pub live unopened_codes = @reported.value.codes
 
 // The bench as it was last left, or the shop's own if there's none.
 pub fn last_bench() -> Bench {
-  own_bench() else bench_in(@saved.value) else Bench(Starter.gravel.in_size(rider.size))
+  own_bench() else bench_in(@saved.value) else Bench(Starter.gravel.in_size(my_size.current))
 }
 
 fn own_bench() -> Bench? {

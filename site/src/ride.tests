@@ -34,10 +34,10 @@ test "gears of the same speed line up, and faster ones are further along" {
 test "picking a gear shifts to it, and a new cassette gets the nearest one" {
   tab = open_tab("/")
   tab.click("30 × 34, 9.9 km/h")
-  expect tab.texts(css(".figures dd"))
+  expect tab.texts(css(".readout dd"))
     == ["30 × 34", "0.88", "1.95 m", "9.9 km/h", "16 of 39 teeth"]
   choose(tab, "Cassette", "Meridian 11–28")
-  expect tab.texts(css(".figures dd"))[0] == "30 × 28"
+  expect tab.texts(css(".readout dd"))[0] == "30 × 28"
 }
 
 test "the wheels turn only while it's pedaled" {

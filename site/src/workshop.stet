@@ -1,8 +1,8 @@
 // What the customer is looking at, and what each of the page's controls does.
 import ./catalog/finishing { FrameSize, Paint }
 import ./catalog/parts { Part, Slot }
-import ./customer
-import ./rider
+import ./my_needs
+import ./my_size
 import ./rules/build { Build }
 import ./rules/fit { Bike }
 import ./rules/offers { Offer }
@@ -33,13 +33,13 @@ pub var preview_index: Int? = none
 pub live bench = work.session.bench
 pub live bike = @bench.bike
 
-pub live misses_a_need = not customer.needs.are_met_by(@bike)
+pub live misses_a_need = not my_needs.current.are_met_by(@bike)
 
 // These follow the bench and the needs, so an offer can't outlive a change to either.
 pub live offered: List<Offer> = match @shelf_place {
   :shelf => []
-  :clash(part) => @bench.offers_with_needs(part, customer.needs)
-  :needs_offer => if @bench.offer_to_meet(customer.needs) is some(offer) { [offer] } else { [] }
+  :clash(part) => @bench.offers_with_needs(part, my_needs.current)
+  :needs_offer => if @bench.offer_to_meet(my_needs.current) is some(offer) { [offer] } else { [] }
 }
 
 pub live previewed: Offer? = if @preview_index is some(index) { @offered.get(index) } else { none }
@@ -116,7 +116,7 @@ fn before_changing_locks() {
 pub fn set_paint(paint: Paint) { _ = work.change_to(Build { ..@bike, paint }) }
 
 pub fn set_size(size: FrameSize) {
-  rider.set_size(size)
+  my_size.set(size)
   _ = work.change_to(Build { ..@bike, size })
 }
 

@@ -47,7 +47,7 @@ fn list_bikes(edit listed: List<Listed>, start: Build, place: Int) {
   }
 }
 
-// The ticket's six preferences, in its order.
+// The six preferences that README.md gives for Meet my needs, in its order.
 fn preference(it: Listed, start: Build) -> List<Int> {
   swapped = Slot.all.filter(slot => it.build.part(slot) != start.part(slot))
   [

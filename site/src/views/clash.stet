@@ -1,7 +1,7 @@
 // What takes a shelf's place when a part doesn't fit: why it doesn't, and the offers for it.
 import icons { Icon }
 import ../catalog/parts { Part, Slot }
-import ../customer
+import ../my_needs
 import ../rules/fit
 import ../rules/wording
 import ../workshop
@@ -23,7 +23,7 @@ pub view Clash(part: Part) {
     <Problems/>
     if workshop.offered.is_empty() {
       <LocksInTheWay part={part}/>
-    } else if not workshop.offered.any(offer => customer.needs.are_met_by(offer.chain.outcome)) {
+    } else if not workshop.offered.any(offer => my_needs.current.are_met_by(offer.chain.outcome)) {
       <p class="no-way">"No way of fitting it meets your needs{and_locks()}."</p>
     }
     for index, offer in workshop.offered key index {

@@ -46,10 +46,10 @@ h2 { font-size: 1.3rem }
 
 .engaged { display: grid; grid-template-columns: 3fr 2fr; gap: 1rem 1.5rem; align-items: center; margin-top: 1rem }
 .close-up { width: 100%; border-radius: 10px; background: var(--paper) }
-.figures dl { display: grid; grid-template-columns: 1fr auto; gap: 0; margin: 0 0 0.75rem }
-.figures dt, .figures dd { margin: 0; padding-block: 0.4rem; border-bottom: 1px solid var(--border) }
-.figures dt { color: var(--muted-foreground); font-weight: 400 }
-.figures dd { font-weight: 600; font-variant-numeric: tabular-nums; text-align: end }
+.readout dl { display: grid; grid-template-columns: 1fr auto; gap: 0; margin: 0 0 0.75rem }
+.readout dt, .readout dd { margin: 0; padding-block: 0.4rem; border-bottom: 1px solid var(--border) }
+.readout dt { color: var(--muted-foreground); font-weight: 400 }
+.readout dd { font-weight: 600; font-variant-numeric: tabular-nums; text-align: end }
 
 /* Where the closest gears would touch, the chart stands on end. */
 @media screen {

@@ -34,7 +34,7 @@ pub view GearChart(bike: Build) {
     </p>
     <div class="engaged">
       <CloseUp bike={bike} gear={gear}/>
-      <Figures bike={bike} gear={gear}/>
+      <GearReadout bike={bike} gear={gear}/>
     </div>
   </section>
 }
@@ -99,8 +99,8 @@ view CloseUp(bike: Build, gear: Gear) {
   </svg>
 }
 
-view Figures(bike: Build, gear: Gear) {
-  <div class="figures">
+view GearReadout(bike: Build, gear: Gear) {
+  <div class="readout">
     <dl>
       <dt>"Gear"</dt><dd>"{gear.ring} × {gear.cog}"</dd>
       <dt>"Ratio"</dt><dd>{gear.ratio().to_fixed(2)}</dd>

@@ -1,6 +1,6 @@
 // What takes a shelf's place after Meet my needs: the one offer, or what it would take to get one.
 import ../catalog/parts { Slot }
-import ../customer
+import ../my_needs
 import ../rules/advice { Advice, advice_for }
 import ../rules/offers { Offer }
 import ../rules/wording
@@ -40,7 +40,7 @@ fn accept(offer: Offer) {
 
 view NoBicycle() {
   Advice { least_budget, locks_to_lift, least_unlocked } =
-    advice_for(workshop.bench, customer.needs)
+    advice_for(workshop.bench, my_needs.current)
   with_locks = if workshop.bench.locked.is_empty() { "" } else { " with these locks" }
 
   <Blocked>

@@ -1,6 +1,6 @@
 // One offer, whether it's for a clash or for the needs.
 import icons { Icon }
-import ../customer
+import ../my_needs
 import ../rules/build { Build }
 import ../rules/code
 import ../rules/faults { Fault }
@@ -71,10 +71,10 @@ pub view OfferCard(index: Int, offer: Offer, on.accept) {
 }
 
 view Misses(outcome: Build) {
-  missed = customer.needs.missed_by(outcome)
+  missed = my_needs.current.missed_by(outcome)
 
   for need in missed { <Standing need={need} build={outcome}/> }
-  if missed.is_empty() and (customer.needs != Needs {}) {
+  if missed.is_empty() and (my_needs.current != Needs {}) {
     <p class="misses-none">"Misses none of your needs."</p>
   }
 }

@@ -2,8 +2,8 @@
 import icons { Icon }
 import widgets/tabs
 import ../catalog/parts { Part, Slot }
-import ../customer
 import ../drawing/thumbnail { Thumbnail }
+import ../my_needs
 import ../rules/wording
 import ../workshop
 import ./answer { answer_id, heading_id }
@@ -82,7 +82,7 @@ view PartCard(part: Part) {
 // A part that needs swaps leaves this to its offers.
 view Breaks(part: Part) {
   changed = workshop.bike.with_part(part)
-  broken = customer.needs.broken_by(workshop.bike, changed)
+  broken = my_needs.current.broken_by(workshop.bike, changed)
 
   if broken.is_empty() or not workshop.bench.allows(changed) { return }
 

@@ -2,7 +2,7 @@
 import widgets/dialog
 import ../drawing/portrait { Portrait }
 import ../memory
-import ../rider
+import ../my_size
 import ../rules/bench { Bench }
 import ../rules/fit { Bike }
 import ../rules/saves { bench_in }
@@ -12,7 +12,7 @@ import ../rules/wording
 import ../workshop
 
 pub view Showroom(on.close) {
-  task catch_up { rider.read_size_again() }
+  task catch_up { my_size.read_again() }
 
   fn start_from(picked: Bench) {
     workshop.start_from(picked.bike, picked.locked)
@@ -24,12 +24,12 @@ pub view Showroom(on.close) {
     <p class="muted">
       "It replaces your whole bicycle, and lifts your locks. Undo brings them back."
     </p>
-    if rider.size is some(mine) {
+    if my_size.current is some(mine) {
       <p class="my-size">"These eight are in your size, "<b>{mine.title}</b>"."</p>
     }
     <div class="floor">
       for starter in Starter.all {
-        bike = starter.in_size(rider.size)
+        bike = starter.in_size(my_size.current)
         <Card bike={bike} title={starter.title} on.pick={start_from(Bench(bike))}/>
       }
     </div>

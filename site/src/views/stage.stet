@@ -7,8 +7,8 @@ import ../drawing/bicycle { Bicycle }
 import ../drawing/pins { ClashPins, SwapPins }
 import ../geometry/layout { Layout }
 import ../geometry/shape { Shape }
+import ../my_size
 import ../ride
-import ../rider
 import ../rules/fit { Rule }
 import ../rules/gears
 import ../rules/sheet
@@ -95,7 +95,7 @@ pub view Finish() {
       <SizeButtons/>
     </div>
     <div class="sizing" aria-live="polite">
-      if rider.size is some(mine) and mine != bike.size {
+      if my_size.current is some(mine) and mine != bike.size {
         <p class="wrong-size">
           <Icon name={icons.circle_alert}/>
           <span>"This bicycle isn't in your size, which is "<b>{mine.title}</b>"."</span>

@@ -1,6 +1,6 @@
 // Where the customer sets their needs, and sees how the bicycle stands against them.
 import icons { Icon }
-import ../customer
+import ../my_needs
 import ../press
 import ../rules/build { Build }
 import ../rules/needs { Hills, Need }
@@ -24,13 +24,13 @@ pub view YourNeeds() {
       return
     }
 
-    customer.set_budget(budget)
+    my_needs.set_budget(budget)
     show_budget()
   }
 
   // Another tab may set it too.
   task follow_budget {
-    restart on customer.needs.budget
+    restart on my_needs.current.budget
 
     show_budget()
   }
@@ -59,15 +59,15 @@ pub view YourNeeds() {
       "Hills"
       // Its list opens at the press, and may keep the release from the page.
       <select
-        value={customer.needs.hills}
+        value={my_needs.current.hills}
         on.mousedown={event.stop_propagation()}
-        on.change={customer.set_hills(value)}
+        on.change={my_needs.set_hills(value)}
       >
         for hills in Hills.all { <option value={hills.name}>{hills.title}</option> }
       </select>
     </label>
     if @is_refused {
-      <p class="alert danger" role="alert">{wording.budget_problem(customer.needs.budget)}</p>
+      <p class="alert danger" role="alert">{wording.budget_problem(my_needs.current.budget)}</p>
     }
     <div class="standings" aria-live="polite">
       for need in Need.all { <Standing need={need} build={workshop.bike}/> }
@@ -85,12 +85,12 @@ fn meet_needs() {
 
 pub fn take_focus() { Window.focus("needs") }
 
-fn written_budget() -> Text { wording.dollars(customer.needs.budget else return "") }
+fn written_budget() -> Text { wording.dollars(my_needs.current.budget else return "") }
 
 // This draws nothing for a need that isn't set.
 pub view Standing(need: Need, build: Build) {
-  figures = wording.standing(need, customer.needs, build) else return
-  is_met = customer.needs.is_met(need, build)
+  figures = wording.standing(need, my_needs.current, build) else return
+  is_met = my_needs.current.is_met(need, build)
 
   <p class="standing" class.missed={not is_met}>
     <Icon name={if is_met { icons.circle_check } else { icons.circle_alert }}/>

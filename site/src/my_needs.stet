@@ -5,7 +5,7 @@ import ./rules/needs { Budget, Hills, Needs }
 import ./work
 
 live kept = storage.slot("needs", Needs {})
-pub live needs = @kept.value
+pub live current = @kept.value
 
 pub fn set_budget(budget: Budget?) {
   // These are the two ways for a control to change the bicycle or its locks, or to save them.
