@@ -1,4 +1,5 @@
 // Two tabs take turns at random, and the earlier bicycles and my size have to follow a plain model.
+// The model is written from README.md and calls nothing in rules/, so it can't share their slips.
 import random
 import test_tabs { BrowserTab, css, open_tab }
 import ./helpers { earlier, locked, missed_size, open_code, pick_earlier, shown_code, start_from }

@@ -1,4 +1,5 @@
 // What a code's last two symbols are, and why they notice any one or two wrong symbols.
+// code.stet works the sums out for itself, so that a slip there can't change what's promised here.
 import ./code { Digit, base, row_count, symbol_count }
 
 pub spec fn plain_sum(digits: [Digit], count: Int) -> Int {

@@ -8,8 +8,9 @@ import ./offers { offer_for_needs, offers_for }
 import ./starters { Starter }
 import ./wording
 
-// How far `build` is from mending what the customer was told of `told`. This is worked out afresh
-// from the catalog, for the clashes that two swaps can share the mending of.
+// How far `build` is from mending what the customer was told of `told`. It's for the clashes that
+// two swaps can share the mending of. It's worked out afresh from the catalog, and not by
+// `is_eased` or fit.stet, so that a slip in those can't pass its own test.
 fn shortfall(rule: Rule, told: Build, build: Build) -> Int? {
   Build { frame, fork, tires, crankset, cassette, derailleur, .. } = build
   is_of_width = wording.clash(rule, told).contains("width")

@@ -37,6 +37,7 @@ type Aim = near(Build) | cheap
 // The lower the better, from the left.
 type Rank = (Bool, Bool, Bool, Int, Int, Int)
 
+// This doesn't share its code with `remoteness`, or one slip would change both it and its claim.
 fn Aim.rank(self, build: Build) -> Rank {
   claim if self is :near(start) { result == remoteness(build, start) }
 

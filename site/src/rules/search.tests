@@ -29,7 +29,8 @@ test "the least total counts the locks and the hills" {
   expect least_total(bike, [:crankset, :cassette], :hilly) is none
 }
 
-// The rest is a slow model, which has every compatible bicycle and looks through them all.
+// The rest is a slow model, which has every compatible bicycle and looks through them all. It
+// works out the lowest gear and the preferences itself, so that it can't share the search's slips.
 data Listed { build: Build, cents: Int, lowest: F64 }
 
 fn list_bikes(edit listed: List<Listed>, start: Build, place: Int) {

@@ -31,6 +31,7 @@ pub spec fn is_least(least: Usd?, start: Build, held: [Slot], hills: Hills) -> B
 }
 
 // The customer's six preferences, in order. The lower the better, and false is below true.
+// The search has its own copy in `Aim.rank`, so that a slip there can't change what's promised.
 pub spec fn remoteness(goal: Build, start: Build) -> (Bool, Bool, Bool, Int, Int, Int) {
   (
     goal.frame != start.frame,

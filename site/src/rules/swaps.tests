@@ -27,7 +27,8 @@ test "every part in the catalog can be admitted to every starter" {
   }
 }
 
-// Every build that differs from `start` only in the free slots.
+// The rest is a slow model, which shares none of the search's code, and so none of its slips.
+// This gives every build that differs from `start` only in the free slots.
 fn all_variations(start: Build, free: [Slot]) -> List<Build> {
   slot = free.first() else return [start]
   slot.parts().flat_map(part => all_variations(start.with_part(part), free[1..]))
