@@ -1,7 +1,28 @@
 import test_tabs { css, open_tab, role }
-import ./helpers { choose, fitted, total }
+import ./helpers { choose, fitted, in_offer, open_code, sheet_titles, total }
 
 with test_tabs
+
+test "the example in README.md runs as it's shown" {
+  tab = open_tab("/")
+  expect total(tab) == "$2,911.10"
+  tab.click(css(".part strong", text: "Albatross Tourer"))
+  expect tab.texts(css(".problems p"))
+    == ["The rear wheel has a 12×142 thru-axle, and the frame takes a 10×135 quick-release."]
+  expect in_offer(tab, "Closest match", ".parts") == [
+    "Wheels: Orbit All-Road → Halo Expedition 36",
+    "Fork: Quill Gravel Carbon → Anvil Touring Disc",
+  ]
+
+  tab.click("Make 2 swaps")
+  expect total(tab) == "$2,497.05"
+  tab.click("Share")
+  expect tab.texts(css("dialog code")) == ["5646-5455-4332-3645"]
+
+  friend = open_tab("/", browser: "friend")
+  open_code(friend, "5646-5455-4332-3645")
+  expect sheet_titles(friend) == sheet_titles(tab) and total(friend) == "$2,497.05"
+}
 
 test "a part that fits goes straight on, and changes the total" {
   tab = open_tab("/")
